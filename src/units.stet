@@ -1,0 +1,14 @@
+// The measures that the library takes. All are exact decimals. Their upper limits are well beyond
+// any real tree or price, and keep the arithmetic from overflowing.
+
+// A height above the ground, or a length along the stem.
+pub type Feet = Decimal(1) where 0 <= it <= 400
+
+// A diameter. A butt can be several times as wide as the tree is at breast height.
+pub type Inches = Decimal(1) where 0 <= it <= 2000
+pub type Dbh = Inches where 1 <= it <= 500
+
+// A tree has to reach breast height to have a diameter there.
+pub type TreeHeight = Feet where it >= 4.5
+
+pub type Percent = Decimal(2) where 0 <= it <= 100
