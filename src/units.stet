@@ -12,3 +12,6 @@ pub type Dbh = Inches where 1 <= it <= 500
 pub type TreeHeight = Feet where it >= 4.5
 
 pub type Percent = Decimal(2) where 0 <= it <= 100
+
+// The quality of wood, where 1 is the best.
+pub type Grade = Int where it >= 1

@@ -1,0 +1,79 @@
+// A measured tree, and the stem that can be cut from it.
+import ./taper { Taper }
+import ./units { Dbh, Feet, Grade, Inches, Percent, TreeHeight }
+
+pub data Tree {
+  species: Text,
+  dbh: Dbh,
+  height: TreeHeight,
+  usable_height: Feet? = none,  // where a fork or a break ends the stem, if below the tip
+  defects: List<Defect> = [],
+}
+  where (usable_height else 0) <= height, "usable_height is above the tree's height",
+    defects.all(defect => defect.from < height and (defect.to else 0) <= height),
+    "a defect is above the tree's height"
+
+// A faulty stretch of the stem. With no heights, it's the whole stem.
+pub data Defect {
+  from: Feet = 0,
+  to: Feet? = none,
+  loss: Percent = 0,  // how much of this stretch is unsound. At 100, it has to be cut out
+  grade: Grade = 1,   // the best grade of a log that includes any of this stretch
+} where to is not some(top) or from < top, "a defect's from has to be below its to"
+
+// Returns how much of the stretch from `bottom` to `top` has this defect, in tenths of a foot.
+fn Defect.overlap(self, bottom: Feet, top: Feet) -> Int {
+  max(min(top, @to else top).units - max(bottom, @from).units, 0)
+}
+
+// The usable stem runs from `stump` to `top`, and is empty if `top` isn't the higher.
+pub type Stem {
+  pub readonly stump: Feet,
+  pub readonly top: Feet,
+  pub readonly defects: List<Defect>,
+  diameters: List<Inches>,  // at each tenth of a foot from the ground to `top`
+}
+  claim @diameters.size == @top.units + 1
+
+pub fn Stem.new(tree: Tree, table: Taper, stump: Feet) -> Stem {
+  claim result.stump == stump and result.defects == tree.defects
+  claim result.top == (tree.usable_height else tree.height)
+  claim every at: Feet {
+    if at <= result.top {
+      result.diameter(at) == taper.diameter_at(table, tree.dbh, tree.height, at)
+    }
+  }
+
+  top = tree.usable_height else tree.height
+  diameters = List.filled_by(
+    top.units + 1,
+    tenths => taper.diameter_at(table, tree.dbh, tree.height, Feet.units(tenths)),
+  )
+  Stem { stump, top, defects: tree.defects, diameters }
+}
+
+// Returns the diameter inside the bark.
+pub fn Stem.diameter(self, at: Feet) -> Inches {
+  require at <= @top
+
+  @diameters[at.units]
+}
+
+// Says whether a log from `bottom` to `top` would be free of culled wood, and of `worst_grade` or
+// better. With no `worst_grade`, any grade will do.
+pub fn Stem.is_fit(self, bottom: Feet, top: Feet, worst_grade: Grade?) -> Bool {
+  @defects.all(defect => {
+    defect.overlap(bottom, top) == 0
+      or (defect.loss < 100 and defect.grade <= (worst_grade else defect.grade))
+  })
+}
+
+// Returns how much of a log is unsound. Each defect counts by the share of the log's length that it
+// covers, and they add up, to at most the whole log.
+pub fn Stem.loss(self, bottom: Feet, top: Feet) -> Percent {
+  require bottom < top
+
+  length = top.units - bottom.units
+  lost = @defects.sum(defect => defect.overlap(bottom, top) * defect.loss.units)
+  Percent.units(min((lost + length / 2) / length, Percent(100).units))
+}
