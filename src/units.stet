@@ -15,3 +15,6 @@ pub type Percent = Decimal(2) where 0 <= it <= 100
 
 // The quality of wood, where 1 is the best.
 pub type Grade = Int where it >= 1
+
+// A log's length without its trim.
+pub type LogLength = Feet where it >= 1

@@ -1,0 +1,38 @@
+// Log volume tables, such as the Doyle, Scribner and International rules.
+import ./units { Inches, LogLength }
+
+// What a table measures in. Prices and costs are for `per_price` of these.
+pub table Unit | per_price: Int | label: Str {
+  board_feet   | 1000           | "board feet"
+  cubic_feet   | 100            | "cubic feet"
+  cords        | 1              | "cords"
+  tons         | 1              | "tons"
+}
+
+pub type Volume = Decimal(3) where 0 <= it <= 100_000
+pub type WholeInches = Int where 0 <= it <= 2000
+
+// The volumes of logs with this small end inside the bark, one for each of the table's lengths.
+pub data Row { diameter: WholeInches, volumes: List<Volume> }
+
+pub data VolumeTable { unit: Unit, lengths: List<LogLength>, rows: List<Row> }
+  where every i in 1..lengths.size { lengths[i - 1] < lengths[i] }, "lengths must rise",
+    rows.size > 0, "must have a row",
+    every i in 1..rows.size { rows[i].diameter == rows[i - 1].diameter + 1 },
+    "must have a row for each inch, in rising order",
+    every row in rows { row.volumes.size == lengths.size },
+    "each row must have a volume for each length"
+
+// The part of a table that's for one length.
+pub type Column { smallest: WholeInches, volumes: List<Volume> }
+
+pub fn VolumeTable.column(self, length: LogLength) -> Column? {
+  at = try @lengths.find(length)
+  Column { smallest: @rows[0].diameter, volumes: @rows.map(row => row.volumes[at]) }
+}
+
+// Drops any fraction of an inch, as a scaler does. Returns none for a diameter that's off the
+// table, since the nearest row could be far from the truth.
+pub fn Column.volume(self, small_end: Inches) -> Volume? {
+  @volumes.get(small_end.to_int(:down) - @smallest)
+}
