@@ -18,3 +18,9 @@ pub type Grade = Int where it >= 1
 
 // A log's length without its trim.
 pub type LogLength = Feet where it >= 1
+
+pub type Usd = Decimal(2)
+
+// Dollars, volume or trees, to a millionth. A sample is multiplied many times over to make a stand,
+// so nothing is rounded to the cent before then.
+pub type Amount = Decimal(6)

@@ -1,0 +1,26 @@
+import ./samples { pulp, sale, sale_of, sawlog, tables }
+
+test "a species has an offer for each length of each product that takes it" {
+  pine = sale().offers(tables(), "pine")
+  expect pine.map(offer => "{offer.product} {offer.length}")
+    == ["sawlog 8.0", "sawlog 12.0", "sawlog 16.0", "pulp 8.0"]
+  expect sale().offers(tables(), "oak").all(offer => offer.product == "sawlog")
+  expect sale().offers(tables(), "elm").is_empty()
+}
+
+test "an offer has its species' price, and the haul to its own mill" {
+  pine = sale().offers(tables(), "pine")
+  expect pine[0].price == 400 and pine[0].felling == 150 and pine[0].hauling == 50
+  expect pine[3].price == 100 and pine[3].felling == 40 and pine[3].hauling == 20
+}
+
+test "a sale can only name what the tables have" {
+  sale().check(tables())
+  expect sale_of([("saw", Product { ..sawlog(), volume_table: "doyl" })])
+    .check(tables()) fails :no_volume_table("saw", "doyl")
+  expect sale_of([("pulp", Product { ..pulp(), lengths: [8, 4] })])
+    .check(tables()) fails :no_length("pulp", 4)
+
+  misspelled = Product { ..sawlog(), prices: Map.of_pairs([("oka", 900)]) }
+  expect sale_of([("saw", misspelled)]).check(tables()) fails :no_taper("saw", "oka")
+}

@@ -1,0 +1,70 @@
+// Tables and terms that the tests share, with numbers that are easy to work by hand.
+import ./market { Offer, Product, Sale, Tables }
+import ./taper { Point, Taper }
+import ./volumes { Row, Volume, VolumeTable }
+
+// An 80 ft tree with a DBH of 20 inches loses an inch in every four feet.
+pub fn cone() -> Taper {
+  [Point { height: 0, diameter: 100 }, Point { height: 100, diameter: 0 }]
+}
+
+// The Doyle rule gives (diameter - 4)² board feet for 16 feet. A pulp bolt has a hundredth of a
+// cord for each inch.
+pub fn tables() -> Tables {
+  doyle = VolumeTable {
+    unit: :board_feet,
+    lengths: [8, 12, 16],
+    rows: List.filled_by(26, i => {
+      quarter = Volume.units(i * i * 250)
+      Row { diameter: i + 4, volumes: [quarter * 2, quarter * 3, quarter * 4] }
+    }),
+  }
+
+  bolts = VolumeTable {
+    unit: :cords,
+    lengths: [8],
+    rows: List.filled_by(30, diameter => Row { diameter, volumes: [Volume.units(diameter * 10)] }),
+  }
+
+  Tables {
+    tapers: Map.of_pairs([("oak", cone()), ("pine", cone()), ("elm", cone())]),
+    volumes: Map.of_pairs([("doyle", doyle), ("bolts", bolts)]),
+  }
+}
+
+pub fn sawlog() -> Product {
+  Product {
+    volume_table: "doyle",
+    lengths: [8, 12, 16],
+    trim: 0.5,
+    min_diameter: 10,
+    worst_grade: 2,
+    prices: Map.of_pairs([("oak", 1000), ("pine", 400)]),
+    felling: 150,
+    miles: 25,
+    hauling_per_mile: 2,
+  }
+}
+
+pub fn pulp() -> Product {
+  Product {
+    volume_table: "bolts",
+    lengths: [8],
+    min_diameter: 4,
+    prices: Map.of_pairs([("pine", 100)]),
+    felling: 40,
+    miles: 50,
+    hauling_per_mile: 0.4,
+  }
+}
+
+pub fn sale_of(products: [(Text, Product)]) -> Sale {
+  Sale {
+    stump_height: 1,
+    products: Map.of_pairs(products),
+    roads: Map.of_pairs([("landing", 700), ("culvert", 300)]),
+    margin: 10,
+  }
+}
+
+pub fn sale() -> Sale { sale_of([("sawlog", sawlog()), ("pulp", pulp())]) }
