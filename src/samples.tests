@@ -1,5 +1,6 @@
 // Tables and terms that the tests share, with numbers that are easy to work by hand.
 import ./market { Offer, Product, Sale, Tables }
+import ./stems { Defect, Stem, Tree }
 import ./taper { Point, Taper }
 import ./volumes { Row, Volume, VolumeTable }
 
@@ -68,3 +69,9 @@ pub fn sale_of(products: [(Text, Product)]) -> Sale {
 }
 
 pub fn sale() -> Sale { sale_of([("sawlog", sawlog()), ("pulp", pulp())]) }
+
+pub fn tree(species: Str, defects: List<Defect> = []) -> Tree {
+  Tree { species, dbh: 20, height: 80, defects }
+}
+
+pub fn stem_of(tree: Tree) -> Stem { Stem.new(tree, cone(), 1) }

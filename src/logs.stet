@@ -1,0 +1,105 @@
+// One log: whether a product permits it, and what it's worth.
+import ./market { Offer, Rate }
+import ./stems { Stem }
+import ./units { Amount, Feet, Inches, LogLength, Percent }
+import ./volumes { Unit, Volume }
+
+pub data Log {
+  product: Text,
+  bottom: Feet,
+  top: Feet,          // includes the trim
+  length: LogLength,  // leaves it out
+  small_end: Inches,
+  volume: Amount,  // after defects, in the unit of the product's volume table
+  account: Account,
+}
+
+// What the mill would pay for sound wood, and each thing that comes off that, in dollars.
+pub data Account {
+  gross: Amount = 0,
+  defects: Amount = 0,
+  felling: Amount = 0,
+  hauling: Amount = 0,
+  margin: Amount = 0,
+}
+
+// Returns what the log earns the owner, before roads.
+pub fn Log.value(self) -> Amount {
+  @account.gross - @account.defects - @account.felling - @account.hauling - @account.margin
+}
+
+// A product permits a log that its volume table has no row for.
+pub data OffTable { product: Text, small_end: Inches }
+
+OffTable is Shown {
+  fn text(self) -> Text {
+    "{@product} permits a log with a small end of {@small_end} in, which is off its volume table"
+  }
+}
+
+// Returns the log that starts at `bottom`, or none if the offer doesn't permit one there.
+pub fn cut(stem: Stem, offer: Offer, bottom: Feet) -> Log? fails OffTable {
+  claim if succeeds { (result is not none) == is_permitted(stem, offer, bottom) }
+  claim if fails { is_permitted(stem, offer, bottom) }
+  claim if succeeds and result is some(log) {
+    log.product == offer.product
+      and log.bottom == bottom
+      and log.length == offer.length
+      and log.top.units == bottom.units + offer.length.units + offer.trim.units
+      and log.small_end == stem.diameter(log.top)
+  }
+
+  end = bottom + offer.length + offer.trim
+  if bottom < stem.stump or end > stem.top { return none }
+
+  top: Feet = end
+  small_end = stem.diameter(top)
+  if small_end < offer.min_diameter { return none }
+  if offer.max_diameter is some(largest) and stem.diameter(bottom) > largest { return none }
+  if not stem.is_fit(bottom, top, offer.worst_grade) { return none }
+
+  volume = offer.volumes.volume(small_end) else fail OffTable { product: offer.product, small_end }
+  loss = stem.loss(bottom, top)
+  scaled = Amount.units(volume.units * 1000)
+  Log {
+    product: offer.product,
+    bottom,
+    top,
+    length: offer.length,
+    small_end,
+    volume: scaled - share(scaled, loss),
+    account: account_for(offer, volume, loss),
+  }
+}
+
+pub spec fn is_permitted(stem: Stem, offer: Offer, bottom: Feet) -> Bool {
+  top = bottom.units + offer.length.units + offer.trim.units
+  stem.stump <= bottom
+    and top <= stem.top.units
+    and stem.diameter(Feet.units(top)) >= offer.min_diameter
+    and (offer.max_diameter is not some(largest) or stem.diameter(bottom) <= largest)
+    and stem.is_fit(bottom, Feet.units(top), offer.worst_grade)
+}
+
+// The mill pays only for sound wood, but unsound wood costs as much to fell and haul.
+fn account_for(offer: Offer, volume: Volume, loss: Percent) -> Account {
+  gross = charge(volume, offer.unit, offer.price)
+  defects = share(gross, loss)
+  Account {
+    gross,
+    defects,
+    felling: charge(volume, offer.unit, offer.felling),
+    hauling: charge(volume, offer.unit, offer.hauling),
+    margin: share(gross - defects, offer.margin),
+  }
+}
+
+// A volume's three places and a rate's four are one more than an Amount has.
+fn charge(volume: Volume, unit: Unit, rate: Rate) -> Amount {
+  Amount.units(volume.units * rate.units / (10 * unit.per_price))
+}
+
+fn share(amount: Amount, percent: Percent) -> Amount {
+  amount.mul_div(percent.units, Percent(100).units, :half_up)
+    else panic("a share is no more than the whole")
+}

@@ -1,0 +1,62 @@
+import ./market { Product }
+import ./samples { pulp, sale_of, sawlog, stem_of, tables, tree }
+import ./stems { Defect, Tree }
+
+// Cuts the product's longest log.
+fn cut_from(pine: Tree, product: Product, bottom: Feet) -> Log? {
+  offers = sale_of([("log", product)]).offers(tables(), "pine")
+  cut(stem_of(pine), offers[offers.size - 1], bottom)
+}
+
+test "a sound log is priced by the thousand board feet" {
+  log = cut_from(tree("pine"), sawlog(), 1) else panic("it is permitted")
+  expect log.top == 17.5 and log.length == 16 and log.small_end == 15.6 and log.volume == 121
+  expect log.account == Account { gross: 48.4, felling: 18.15, hauling: 6.05, margin: 4.84 }
+  expect log.value() == 19.36
+}
+
+test "a bolt is priced by the cord" {
+  log = cut_from(tree("pine"), pulp(), 40) else panic("it is permitted")
+  expect log.volume == 0.08
+  expect log.account == Account { gross: 8, felling: 3.2, hauling: 1.6, margin: 0.8 }
+}
+
+test "rot lowers what the mill pays, but not the cost of getting there" {
+  log = cut_from(tree("pine", [Defect { loss: 50 }]), sawlog(), 1) else panic("it is permitted")
+  expect log.volume == 60.5
+  expect log.account
+    == Account { gross: 48.4, defects: 24.2, felling: 18.15, hauling: 6.05, margin: 2.42 }
+  expect log.value() == -2.42
+}
+
+test "a log and its trim have to fit between the stump and the usable height" {
+  forked = Tree { ..tree("pine"), usable_height: 17.5 }
+  expect cut_from(forked, sawlog(), 1) is not none
+  expect cut_from(forked, sawlog(), 0.9) is none
+  expect cut_from(forked, sawlog(), 1.1) is none
+  expect cut_from(forked, sawlog(), 400) is none
+}
+
+test "the minimum diameter is met at the very top, trim included" {
+  expect cut_from(tree("pine"), sawlog(), 23.5) is some(log) and log.small_end == 10
+  expect cut_from(tree("pine"), sawlog(), 23.6) is none
+}
+
+test "the maximum diameter is met at the bottom" {
+  narrow = Product { ..pulp(), max_diameter: 15 }
+  expect cut_from(tree("pine"), narrow, 20) is not none
+  expect cut_from(tree("pine"), narrow, 19.6) is none
+}
+
+test "a log has to be of its product's grade" {
+  knotty = tree("pine", [Defect { grade: 3 }])
+  expect cut_from(knotty, sawlog(), 1) is none
+  expect cut_from(knotty, pulp(), 1) is not none
+}
+
+test "a log that's too large for its table is refused, and not guessed at" {
+  expect cut_from(Tree { ..tree("pine"), dbh: 40 }, sawlog(), 1) fails OffTable {
+    product: "log",
+    small_end: 31.2,
+  }
+}
