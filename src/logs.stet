@@ -39,6 +39,7 @@ OffTable is Shown {
 
 // Returns the log that starts at `bottom`, or none if the offer doesn't permit one there.
 pub fn cut(stem: Stem, offer: Offer, bottom: Feet) -> Log? fails OffTable {
+  claim never panics
   claim if succeeds { (result is not none) == is_permitted(stem, offer, bottom) }
   claim if fails { is_permitted(stem, offer, bottom) }
   claim if succeeds and result is some(log) {

@@ -34,6 +34,9 @@ pub type Stem {
   diameters: List<Inches>,  // at each tenth of a foot from the ground to `top`
 }
   claim @diameters.size == @top.units + 1
+  claim every low in 0..@diameters.size {
+    every high in low..@diameters.size { @diameters[high] <= @diameters[low] }
+  }
 
 pub fn Stem.new(tree: Tree, table: Taper, stump: Feet) -> Stem {
   claim result.stump == stump and result.defects == tree.defects
@@ -49,6 +52,12 @@ pub fn Stem.new(tree: Tree, table: Taper, stump: Feet) -> Stem {
     top.units + 1,
     tenths => taper.diameter_at(table, tree.dbh, tree.height, Feet.units(tenths)),
   )
+  prove every low in 0..diameters.size {
+    every high in low..diameters.size { diameters[high] <= diameters[low] }
+  } by {
+    taper.never_widens(table, tree.dbh, tree.height, Feet.units(low), Feet.units(high))
+  }
+
   Stem { stump, top, defects: tree.defects, diameters }
 }
 
@@ -74,6 +83,12 @@ pub fn Stem.loss(self, bottom: Feet, top: Feet) -> Percent {
   require bottom < top
 
   length = top.units - bottom.units
-  lost = @defects.sum(defect => defect.overlap(bottom, top) * defect.loss.units)
-  Percent.units(min((lost + length / 2) / length, Percent(100).units))
+  whole = Percent(100).units * length
+  var lost = 0
+  for defect in @defects {
+    lost += defect.overlap(bottom, top) * defect.loss.units
+    if lost >= whole { return 100 }
+  }
+
+  Percent.units((lost + length / 2) / length)
 }
