@@ -1,0 +1,75 @@
+// The money for a whole stand, and how its species share the roads.
+import ./cruise { TooLarge }
+import ./units { Usd }
+
+// What the mills would pay for sound wood, and each thing that comes off that.
+pub data Statement {
+  gross: Usd = 0,
+  defects: Usd = 0,
+  felling: Usd = 0,
+  hauling: Usd = 0,
+  margin: Usd = 0,
+  roads: Usd = 0,
+}
+
+// Returns what the standing timber is worth. It's negative if it can't pay for the roads.
+pub fn Statement.value(self) -> Usd {
+  claim result.units == before_roads(self) - @roads.units
+
+  @gross - @defects - @felling - @hauling - @margin - @roads
+}
+
+pub spec fn before_roads(statement: Statement) -> Int {
+  statement.gross.units
+    - statement.defects.units
+    - statement.felling.units
+    - statement.hauling.units
+    - statement.margin.units
+}
+
+// Adds up the species, and charges the roads in full, whatever shares the species have.
+pub fn total_of(species: [Statement], roads: Usd) -> Statement fails TooLarge {
+  claim if succeeds { result.roads == roads and adds_up(species, result) }
+
+  var total = Statement { roads }
+  for done, each in species {
+    invariant total.roads == roads and adds_up(species[..done], total)
+
+    total = Statement {
+      gross: add(total.gross, each.gross),
+      defects: add(total.defects, each.defects),
+      felling: add(total.felling, each.felling),
+      hauling: add(total.hauling, each.hauling),
+      margin: add(total.margin, each.margin),
+      roads,
+    }
+  }
+
+  total
+}
+
+pub spec fn adds_up(species: [Statement], total: Statement) -> Bool {
+  total.gross.units == species.sum(each => each.gross.units)
+    and total.defects.units == species.sum(each => each.defects.units)
+    and total.felling.units == species.sum(each => each.felling.units)
+    and total.hauling.units == species.sum(each => each.hauling.units)
+    and total.margin.units == species.sum(each => each.margin.units)
+}
+
+pub fn add<D: Decimal>(a: D, b: D) -> D fails TooLarge { a.checked_add(b) else fail TooLarge {} }
+
+// Shares the roads among the species, by their value before roads. If none has any value, none gets
+// a share.
+pub fn share_roads(species: [Statement], roads: Usd) -> List<Statement> {
+  claim result.size == species.size
+  claim every i in 0..species.size {
+    result[i] == Statement { ..species[i], roads: result[i].roads }
+  }
+
+  claim result.sum(each => each.roads.units)
+    == if species.any(each => before_roads(each) > 0) { roads.units } else { 0 }
+
+  weights = species.map(each => max(Statement { ..each, roads: 0 }.value().units, 0))
+  shares = roads.split_by_weights(weights) else List.filled(species.size, Usd(0))
+  List.filled_by(species.size, i => Statement { ..species[i], roads: shares[i] })
+}
