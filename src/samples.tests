@@ -1,4 +1,5 @@
 // Tables and terms that the tests share, with numbers that are easy to work by hand.
+import ./cruise { Cruise }
 import ./market { Offer, Product, Sale, Tables }
 import ./stems { Defect, Stem, Tree }
 import ./taper { Point, Taper }
@@ -75,3 +76,10 @@ pub fn tree(species: Str, defects: List<Defect> = []) -> Tree {
 }
 
 pub fn stem_of(tree: Tree) -> Stem { Stem.new(tree, cone(), 1) }
+
+// Ten acres, sampled by plots of a tenth of an acre, so that a lone plot's tree stands for 100.
+pub fn cruise_of(plots: [List<Tree>]) -> Cruise {
+  var named = Map<Text, List<Tree>>()
+  for index, trees in plots { named["P{index + 1}"] = trees }
+  Cruise { acres: 10, design: :fixed_acres(0.1), plots: named }
+}
