@@ -4,9 +4,10 @@ import ./bucking
 import ./cruise { Cruise, Design, Total }
 import ./logs { Account, Log }
 import ./market { Offer, Sale, Tables }
-import ./statements { Statement, add }
+import ./statements { Statement, add, adds_up, before_roads }
 import ./stems { Stem, Tree }
 import ./units { Amount, Dbh, Usd }
+import ./volumes { Unit }
 
 // `number` counts the trees of a plot from 1.
 pub data CutTree { plot: Text, number: Int, species: Text, dbh: Dbh, logs: List<Log> }
@@ -46,4 +47,100 @@ pub fn cut_sample(tables: Tables, sale: Sale, sample: Cruise) -> List<CutTree> {
   }
 
   cut
+}
+
+pub data Appraisal {
+  species: List<SpeciesValue>,  // each one that was measured, in order of name
+  total: Statement,
+}
+
+pub data SpeciesValue { name: Text, trees: Total, volumes: List<ProductVolume>, money: Statement }
+
+// The stand's volume of one product, after defects.
+pub data ProductVolume { product: Text, volume: Total, unit: Unit }
+
+// Returns what the standing timber is worth.
+pub fn appraise(tables: Tables, sale: Sale, sample: Cruise) -> Appraisal {
+  spec road_costs = sale.roads.values().sum(cost => cost.units)
+
+  // The total is the species' lines added up, less each road cost once.
+  claim if succeeds {
+    adds_up(result.species.map(each => each.money), result.total)
+  }
+
+  claim if succeeds { result.total.roads.units == road_costs }
+
+  // The species' shares are that same cost, and not a second one.
+  claim if succeeds {
+    result.species.map(each => each.money).sum(money => money.roads.units)
+      == if result.species.map(each => each.money).any(money => before_roads(money) > 0) {
+        road_costs
+      } else {
+        0
+      }
+  }
+
+  cut = cut_sample(tables, sale, sample)
+  by_species = cut.group_by(tree => tree.species)
+  names = by_species.keys().sorted()
+  roads = sale.roads.values().sum(cost => Usd(cost))
+  money = statements.share_roads(names.map(name => money_of(sample, by_species[name])), roads)
+  species = List.filled_by(names.size, i => {
+    trees = by_species[names[i]]
+    SpeciesValue {
+      name: names[i],
+      trees: estimate(sample, trees, _ => 1),
+      volumes: volumes_of(tables, sale, sample, trees),
+      money: money[i],
+    }
+  })
+
+  prove species.map(each => each.money) == money
+  Appraisal { species, total: statements.total_of(money, roads) }
+}
+
+// Scales something that each of these trees has up to the whole stand.
+fn estimate(sample: Cruise, trees: [CutTree], amount_of: fn(CutTree) -> Amount) -> Total {
+  var sum = Amount(0)
+  for tree in trees {
+    sum = add(sum, sample.design.per_acre(amount_of(tree), tree.dbh))
+  }
+
+  sample.scale_up(sum)
+}
+
+fn money_of(sample: Cruise, trees: [CutTree]) -> Statement {
+  Statement {
+    gross: dollars(sample, trees, account => account.gross),
+    defects: dollars(sample, trees, account => account.defects),
+    felling: dollars(sample, trees, account => account.felling),
+    hauling: dollars(sample, trees, account => account.hauling),
+    margin: dollars(sample, trees, account => account.margin),
+  }
+}
+
+fn dollars(sample: Cruise, trees: [CutTree], line_of: fn(Account) -> Amount) -> Usd {
+  Usd.units(estimate(sample, trees, tree => tree.logs.sum(log => line_of(log.account))).units)
+}
+
+// Leaves out a product that these trees have no log of.
+fn volumes_of(tables: Tables, sale: Sale, sample: Cruise, trees: [CutTree]) -> List<ProductVolume> {
+  var found = List<ProductVolume>()
+  for name, product in sale.products {
+    if not trees.any(tree => tree.logs.any(log => log.product == name)) { continue }
+
+    volume = estimate(sample, trees, tree => tree.logs.sum(log => if log.product == name {
+      log.volume
+    } else {
+      0
+    }))
+
+    found.push(ProductVolume {
+      product: name,
+      volume,
+      unit: tables.volumes[product.volume_table].unit,
+    })
+  }
+
+  found
 }
