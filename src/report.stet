@@ -1,0 +1,46 @@
+// Lays out the library's answers as plain-text tables.
+import unicode { Align }
+import ./appraisal { Appraisal }
+import ./statements { Statement }
+
+// Returns a table of the stand's trees and volumes, and then one of its money.
+pub fn of_appraisal(found: Appraisal) -> Text { "{volume_table(found)}\n{money_table(found)}" }
+
+fn volume_table(found: Appraisal) -> Text {
+  var rows: List<List<Text>> = [["Species", "Trees", "Product", "Sound volume"]]
+  for species in found.species {
+    trees = species.trees.to_int(:half_up).with_commas()
+    if species.volumes.is_empty() { rows.push([species.name, trees, "none"]) }
+    for index, each in species.volumes {
+      start: List<Text> = if index == 0 { [species.name, trees] } else { ["", ""] }
+      rows.push(start + [each.product, each.volume.text().with_commas(), each.unit.label])
+    }
+  }
+
+  unicode.format_table(rows, [:left, :right, :left, :right])
+}
+
+fn money_table(found: Appraisal) -> Text {
+  var rows: List<List<Text>> = [
+    [
+      "Dollars", "At the mill", "Defects", "Felling", "Hauling", "Margin", "Roads",
+      "Standing value",
+    ],
+  ]
+  for species in found.species { rows.push(money_row(species.name, species.money)) }
+  rows.push(money_row("Total", found.total))
+  unicode.format_table(rows, [Align.left] + List.filled(7, Align.right))
+}
+
+fn money_row(label: Str, money: Statement) -> List<Text> {
+  amounts = [
+    money.gross,
+    money.defects,
+    money.felling,
+    money.hauling,
+    money.margin,
+    money.roads,
+    money.value(),
+  ]
+  [Text(label)] + amounts.map(amount => amount.text().with_commas())
+}
