@@ -1,4 +1,5 @@
 // The sample plots, and how they scale up to the whole stand.
+import json { Json }
 import ./stems { Tree }
 import ./units { Amount, Dbh }
 
@@ -16,6 +17,8 @@ pub data Cruise {
   design: Design,
   plots: Map<Text, List<Tree>>,  // by name, including those with no trees
 } where plots.size > 0, "a cruise must have a plot"
+
+pub Cruise is Json
 
 // An estimate for the whole stand, of dollars, volume or trees.
 pub type Total = Decimal(2)

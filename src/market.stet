@@ -1,4 +1,5 @@
 // The tables and the terms of a sale, and what they come to for each species.
+import json { Json }
 import ./taper { Taper }
 import ./units { Feet, Grade, Inches, LogLength, Percent, Usd }
 import ./volumes { Column, Unit, VolumeTable }
@@ -14,6 +15,9 @@ pub data Sale {
   roads: Map<Text, RoadCost>,    // each fixed cost, by what it's for
   margin: Percent,               // the buyer's share of what the mills pay
 }
+
+pub Tables is Json
+pub Sale is Json
 
 pub type RoadCost = Usd where 0 <= it <= 1_000_000_000
 pub type Price = Usd where 0 <= it <= 100_000

@@ -4,9 +4,11 @@
 // A height above the ground, or a length along the stem.
 pub type Feet = Decimal(1) where 0 <= it <= 400
 
-// A diameter. A butt can be several times as wide as the tree is at breast height.
+// A diameter inside the bark. A butt can be several times as wide as the tree is at breast height.
 pub type Inches = Decimal(1) where 0 <= it <= 2000
-pub type Dbh = Inches where 1 <= it <= 500
+
+// The diameter at breast height, outside the bark.
+pub type Dbh = Decimal(1) where 1 <= it <= 500
 
 // A tree has to reach breast height to have a diameter there.
 pub type TreeHeight = Feet where it >= 4.5
