@@ -13,6 +13,7 @@ data Options {
   tables: cli.File,  // taper and log volume tables
   sale: cli.File,    // products, mill prices and costs
   cruise: cli.File,  // the plots and their trees
+  logs: Bool,        // list each measured tree's logs, in place of the appraisal
 }
 
 Options is cli.Cli { tables as "TABLES", sale as "SALE", cruise as "CRUISE" }
@@ -27,11 +28,19 @@ fn load<T: Json + Owned>(file: cli.File) -> T {
   }
 }
 
+fn report_on(tables: Tables, sale: Sale, sample: Cruise, lists_logs: Bool) -> Text {
+  if lists_logs {
+    return report.of_logs(appraisal.cut_sample(tables, sale, sample))
+  }
+
+  report.of_appraisal(appraisal.appraise(tables, sale, sample))
+}
+
 fn run(options: Options) {
   tables = load<Tables>(options.tables)
   sale = load<Sale>(options.sale)
   sample = load<Cruise>(options.cruise)
-  output = report.of_appraisal(appraisal.appraise(tables, sale, sample)) catch e {
+  output = report_on(tables, sale, sample, options.logs) catch e {
     fail Failure { exit_code: 1, message: "{e}" }
   }
 

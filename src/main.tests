@@ -68,3 +68,19 @@ test "a cruise with no plots is refused" with scenarios {
   empty = `{"acres": 1, "design": {"fixed_acres": 0.2}, "plots": {}}`
   expect_refusal("cruise", example_cruise, empty, "must have a plot")
 }
+
+test "--logs lists each tree's logs, and a tree that has none" with scenarios {
+  with_example(() => {
+    large = `{"species": "red oak", "dbh": 20, "height": 80, "usable_height": 9.5}`
+    small = `{"species": "red oak", "dbh": 3, "height": 30}`
+    start = `{"acres": 1, "design": {"fixed_acres": 0.2}, "plots": {"A": [`
+    write_file("two", start + large + "," + small + `]}}`)
+
+    // The log is $1,500 a thousand, less 12%, $190 and 110 miles at $1.50.
+    expect run_command("--logs tables sale two").stdout.lines() == [
+      "Plot  Tree  Species  Product  From   To  Length  Small end  Sound volume  Value",
+      "A        1  red oak  veneer    1.0  9.5     8.0       17.1            85  82.03",
+      "A        2  red oak  none",
+    ]
+  })
+}

@@ -1,7 +1,9 @@
 // Lays out the library's answers as plain-text tables.
 import unicode { Align }
-import ./appraisal { Appraisal }
+import ./appraisal { Appraisal, CutTree }
+import ./logs { Log }
 import ./statements { Statement }
+import ./units { Usd }
 
 // Returns a table of the stand's trees and volumes, and then one of its money.
 pub fn of_appraisal(found: Appraisal) -> Text { "{volume_table(found)}\n{money_table(found)}" }
@@ -43,4 +45,34 @@ fn money_row(label: Str, money: Statement) -> List<Text> {
     money.value(),
   ]
   [Text(label)] + amounts.map(amount => amount.text().with_commas())
+}
+
+// Returns a line for each log of each measured tree, for checking in the woods.
+pub fn of_logs(trees: [CutTree]) -> Text {
+  var rows: List<List<Text>> = [
+    [
+      "Plot", "Tree", "Species", "Product", "From", "To", "Length", "Small end", "Sound volume",
+      "Value",
+    ],
+  ]
+  for tree in trees {
+    start: List<Text> = [tree.plot, "{tree.number}", tree.species]
+    if tree.logs.is_empty() { rows.push(start + ["none"]) }
+    for log in tree.logs { rows.push(start + log_cells(log)) }
+  }
+
+  unicode.format_table(rows, [Align.left, :right, :left, :left] + List.filled(6, Align.right))
+}
+
+fn log_cells(log: Log) -> List<Text> {
+  value = Usd.from_decimal(log.value(), :half_up) else panic("fewer places always fit")
+  [
+    log.product,
+    "{log.bottom}",
+    "{log.top}",
+    "{log.length}",
+    "{log.small_end}",
+    log.volume.text().without_trailing_zeros(),
+    "{value}",
+  ]
 }
