@@ -1,6 +1,8 @@
 import math
 import ./market { Product }
 import ./samples { cruise_of, pulp, sale, sale_of, sawlog, tables, tree }
+import ./taper
+import ./volumes
 import ./units { Feet, Percent }
 
 // This has room for one 16 ft sawlog, of 121 board feet.
@@ -89,6 +91,36 @@ test "the largest numbers are refused, and don't overflow" {
   crowded = cruise_of([List.filled(500, tree("oak"))])
   sample = Cruise { ..crowded, acres: 1_000_000, design: :fixed_acres(0.0001) }
   expect appraise(tables(), sale_of([("saw", dear)]), sample) fails cruise.TooLarge {}
+}
+
+test "the most valuable tree that the limits allow is appraised" {
+  cylinder: taper.Taper = [
+    taper.Point { height: 0, diameter: 400 },
+    taper.Point { height: 100, diameter: 400 },
+  ]
+  huge = volumes.VolumeTable {
+    unit: :tons,
+    lengths: [1],
+    rows: [volumes.Row { diameter: 2000, volumes: [100_000] }],
+  }
+
+  largest = Tables {
+    tapers: Map.of_pairs([("oak", cylinder)]),
+    volumes: Map.of_pairs([("huge", huge)]),
+  }
+
+  near = Product {
+    ..pulp(),
+    volume_table: "huge",
+    lengths: [1],
+    prices: Map.of_pairs([("oak", 100_000)]),
+  }
+
+  far = Product { ..near, felling: 100_000, miles: 10_000, hauling_per_mile: 100 }
+  terms = Sale { ..sale_of([("far", far), ("near", near)]), stump_height: 0 }
+  giant = Tree { species: "oak", dbh: 500, height: 400 }
+  sample = Cruise { ..cruise_of([[giant]]), design: :fixed_acres(10) }
+  expect appraise(largest, terms, sample).total.gross == 4_000_000_000_000
 }
 
 // The rest compares `appraise` with a plain model, which works in floats and from the stump up. It

@@ -43,6 +43,7 @@ pub data Product {
 
 // Dollars for a unit's `per_price`. It has places enough for miles times a price per mile.
 pub type Rate = Decimal(4) where 0 <= it <= 1_000_000
+pub type PriceRate = Rate where it <= 100_000
 
 // The terms on which one length of one product sells, for one species.
 pub data Offer {
@@ -54,8 +55,8 @@ pub data Offer {
   worst_grade: Grade?,
   unit: Unit,
   volumes: Column,
-  price: Rate,
-  felling: Rate,
+  price: PriceRate,
+  felling: PriceRate,
   hauling: Rate,
   margin: Percent,
 }
@@ -114,7 +115,7 @@ pub fn Sale.offers(self, tables: Tables, species: Str) -> List<Offer> {
   offers
 }
 
-fn as_rate(price: Price) -> Rate { Rate.units(price.units * 100) }
+fn as_rate(price: Price) -> PriceRate { Rate.units(price.units * 100) }
 
 fn look_up(tables: Tables, name: Str, product: Product, length: LogLength) -> (Unit, Column) {
   volume_table = tables.volumes.get(product.volume_table)

@@ -27,5 +27,5 @@ test "the total bears the roads once, even with no species" {
 
 test "a total that can't be held is refused" {
   huge = Statement { gross: Usd.units(Int.max_value()) }
-  expect total_of([huge, huge], 0) fails TooLarge {}
+  expect total_of(share_roads([huge, huge], 1000), 1000) fails TooLarge {}
 }
