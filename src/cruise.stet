@@ -55,6 +55,7 @@ pub fn Cruise.scale_up(self, sum_per_acre: Amount) -> Total fails TooLarge {
   spec divisor = @plots.size * 1_000_000
   spec exact = sum_per_acre.units * @acres.units
   claim if succeeds { -divisor <= 2 * (result.units * divisor - exact) <= divisor }
+  claim if 0 <= exact <= Int.max_value() * divisor { succeeds }
 
   // Millionths times hundredths have six places more than a Total.
   hundredths = sum_per_acre.units.mul_div(@acres.units, @plots.size * 1_000_000, :half_up)
