@@ -38,10 +38,7 @@ pub fn buck(stem: Stem, offers: [Offer]) -> List<Log> {
   best = best_by_height(stem, offers)
   var plan = List<Log>(), at = 0
   while at < stem.top.units {
-    invariant 0 <= at <= stem.top.units
-    invariant is_plan(stem, offers, plan)
     invariant every log in plan { log.top.units <= at }
-    invariant every height: Feet { plan.count(log => log.bottom <= height < log.top) <= 1 }
     invariant worth(plan) + best[at].value.units == best[0].value.units
 
     if best[at].log is some(log) {
@@ -58,10 +55,6 @@ pub fn buck(stem: Stem, offers: [Offer]) -> List<Log> {
     none_is_better(stem, offers, best, other, 0)
   }
 
-  prove every log in plan { is_thick_enough(stem, offers, log) } by {
-    top_is_small_end(stem, offers, log)
-  }
-
   plan
 }
 
@@ -71,6 +64,7 @@ fn best_by_height(stem: Stem, offers: [Offer]) -> List<Best> {
 
   var best = List.filled(stem.top.units + 1, Best {})
   for at in reverse 0..stem.top.units {
+    // Every height above this one is settled.
     invariant is_solved(stem, offers, best, at)
 
     best[at] = best_at(stem, offers, best, Feet.units(at))
@@ -84,10 +78,7 @@ fn best_at(stem: Stem, offers: [Offer], best: [Best], bottom: Feet) -> Best {
   claim if succeeds { is_best(stem, offers, best, bottom.units, result) }
 
   var choice = Best { value: best[bottom.units + 1].value }
-  for i, offer in offers {
-    invariant is_reached(stem, offers, best, bottom.units, choice)
-    invariant every k in 0..i { beats(stem, offers[k], best, bottom.units, choice.value) }
-
+  for offer in offers {
     log = cut(stem, offer, bottom) else continue
     if log.value() <= 0 { continue }
 

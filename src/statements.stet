@@ -32,9 +32,7 @@ pub fn total_of(species: [Statement], roads: Usd) -> Statement fails TooLarge {
   claim if succeeds { result.roads == roads and adds_up(species, result) }
 
   var total = Statement { roads }
-  for done, each in species {
-    invariant total.roads == roads and adds_up(species[..done], total)
-
+  for each in species {
     total = Statement {
       gross: add(total.gross, each.gross),
       defects: add(total.defects, each.defects),

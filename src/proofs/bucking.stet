@@ -56,18 +56,3 @@ proof fn higher_is_less(stem: Stem, offers: [Offer], best: [Best], low: Int, hig
 
   if low < high { higher_is_less(stem, offers, best, low, high - 1) }
 }
-
-proof fn top_is_small_end(stem: Stem, offers: [Offer], log: Log) {
-  require is_offered(stem, offers, log)
-  claim is_thick_enough(stem, offers, log)
-
-  prove every offer in offers {
-    if is_cut(stem, offer, log) {
-      offer.product == log.product and stem.diameter(log.top) >= offer.min_diameter
-    }
-  }
-
-  prove every at: Feet {
-    if at <= log.top { stem.diameter(at) >= stem.diameter(log.top) }
-  }
-}

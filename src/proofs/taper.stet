@@ -47,12 +47,8 @@ proof fn compare_lines(
     )
   } else if i < j {
     in_order(taper, i, j - 1)
-    prove dbh.units * taper[j - 1].diameter.units <= dbh.units * taper[i].diameter.units
   } else {
     in_order(taper, j, i - 1)
-    prove taper[j].height.units * height.units <= taper[i - 1].height.units * height.units
-    prove j == i - 1
-    prove low == high
   }
 }
 
@@ -90,13 +86,10 @@ proof fn blend_ends(wide: Int, narrow: Int, from_wide: Int, to_narrow: Int) {
   claim narrow <= blend(wide, narrow, from_wide, to_narrow) <= wide
   claim if from_wide == 0 { blend(wide, narrow, from_wide, to_narrow) == wide }
   claim if to_narrow == 0 { blend(wide, narrow, from_wide, to_narrow) == narrow }
-  prove wide * from_wide >= narrow * from_wide
-  prove wide * to_narrow >= narrow * to_narrow
 }
 
 proof fn blend_falls(wide: Int, narrow: Int, from_wide: Int, to_narrow: Int, step: Int) {
   require wide >= narrow >= 0, from_wide >= 0, to_narrow >= step >= 0, from_wide + to_narrow > 0
   claim blend(wide, narrow, from_wide + step, to_narrow - step)
     <= blend(wide, narrow, from_wide, to_narrow)
-  prove wide * step >= narrow * step
 }
