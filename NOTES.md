@@ -17,3 +17,23 @@
 5. A plot with no trees still counts in the average.
 6. Fixed road costs are deducted exactly once, however many plots, trees and species there are.
 7. The report adds up to the cent.
+
+## Other rules
+- Diameters lie on straight lines between a taper table's points, rounded down to a tenth of an
+  inch. A table that widens toward the top is refused.
+- Trim is part of a log for its fit, its small end and its defects, but not for its volume.
+- A log's volume is read at the whole inch at or below its small end. If a product permits a log
+  that's off its volume table, the appraisal is refused: extend the table, or set a maximum diameter.
+- Wood may be left below or between logs, at no cost. A log that would earn nothing isn't cut.
+- Of equally valuable choices, the lower log wins, and then the product and length listed first.
+- A log has the grade of its worst part.
+- A defect's loss counts by the share of the log's length that it covers, to 0.01% of the log. Losses
+  add up, to at most the whole log.
+- Felling and hauling are charged on a log's whole volume, sound or not.
+- A species that's measured or priced must have a taper table, and names must match exactly. One
+  with no price is listed with no value.
+- Each of a species' lines of money is rounded to the cent after scaling up, with halves going up.
+- A stand or a species that can't pay for its roads has a negative value.
+- Species are listed in order of name. A cruise with no plots is refused.
+- A tree is 4.5 to 400 ft tall with a DBH of 1 to 500 in, and a log is at least 1 ft long. Other
+  numbers have ranges as generous, which a refusal states. A total too large to hold is refused.
