@@ -80,16 +80,38 @@ Mismatch is Shown {
 // Fails unless the tables have all that the sale names. A price for an unknown species is refused
 // too, since a misspelled one would leave the real species with no buyer.
 pub fn Sale.check(self, tables: Tables) {
-  for name, product in @products {
-    for length in product.lengths { _ = look_up(tables, name, product, length) }
-    for species, _ in product.prices {
-      if not tables.tapers.has(species) { fail Mismatch.no_taper(name, species) }
-    }
+  claim succeeds == is_covered(tables, self)
+
+  for name, product in @products { product.check(tables, name) }
+}
+
+fn Product.check(self, tables: Tables, name: Str) {
+  claim succeeds == is_product_covered(tables, self)
+
+  for length in @lengths { _ = look_up(tables, name, self, length) }
+  for species, _ in @prices {
+    if not tables.tapers.has(species) { fail Mismatch.no_taper(name, species) }
   }
+}
+
+pub spec fn is_covered(tables: Tables, sale: Sale) -> Bool {
+  every _, product in sale.products { is_product_covered(tables, product) }
+}
+
+spec fn is_product_covered(tables: Tables, product: Product) -> Bool {
+  (every length in product.lengths { has_length(tables, product, length) })
+    and every species, _ in product.prices { tables.tapers.has(species) }
+}
+
+spec fn has_length(tables: Tables, product: Product, length: LogLength) -> Bool {
+  tables.volumes.get(product.volume_table) is some(table) and table.lengths.has(length)
 }
 
 // Returns every offer for a species, in the order of the products and of their lengths.
 pub fn Sale.offers(self, tables: Tables, species: Str) -> List<Offer> {
+  claim if succeeds { are_offers(tables, self, species, result) }
+  claim if is_covered(tables, self) { succeeds }
+
   var offers = List<Offer>()
   for name, product in @products {
     price = product.prices.get(species) else continue
@@ -115,9 +137,41 @@ pub fn Sale.offers(self, tables: Tables, species: Str) -> List<Offer> {
   offers
 }
 
+// Says that each of these offers is one of the sale's for this species, and that none is left out.
+pub spec fn are_offers(tables: Tables, sale: Sale, species: Str, offers: [Offer]) -> Bool {
+  (every offer in offers { is_offer(tables, sale, species, offer) })
+    and every name, product in sale.products {
+      if product.prices.has(species) {
+        every length in product.lengths {
+          any offer in offers { offer.product == name and offer.length == length }
+        }
+      }
+    }
+}
+
+// Says that the offer has exactly the terms of the product that it names.
+pub spec fn is_offer(tables: Tables, sale: Sale, species: Str, offer: Offer) -> Bool {
+  product = sale.products.get(offer.product) else return false
+  price = product.prices.get(species) else return false
+  table = tables.volumes.get(product.volume_table) else return false
+  product.lengths.has(offer.length)
+    and offer.trim == product.trim
+    and offer.min_diameter == product.min_diameter
+    and offer.max_diameter == product.max_diameter
+    and offer.worst_grade == product.worst_grade
+    and offer.unit == table.unit
+    and volumes.is_column(table, offer.length, offer.volumes)
+    and offer.price.units == price.units * 100
+    and offer.felling.units == product.felling.units * 100
+    and offer.hauling.units == product.miles.units * product.hauling_per_mile.units
+    and offer.margin == sale.margin
+}
+
 fn as_rate(price: Price) -> PriceRate { Rate.units(price.units * 100) }
 
 fn look_up(tables: Tables, name: Str, product: Product, length: LogLength) -> (Unit, Column) {
+  claim succeeds == has_length(tables, product, length)
+
   volume_table = tables.volumes.get(product.volume_table)
     else fail Mismatch.no_volume_table(name, product.volume_table)
   column = volume_table.column(length) else fail Mismatch.no_length(name, length)

@@ -27,6 +27,10 @@ pub data VolumeTable { unit: Unit, lengths: List<LogLength>, rows: List<Row> }
 pub type Column { smallest: WholeInches, volumes: List<Volume> }
 
 pub fn VolumeTable.column(self, length: LogLength) -> Column? {
+  claim (result is not none) == @lengths.has(length)
+  claim if result is some(column) { is_column(self, length, column) }
+
+  proof rows_by_inch(self)
   at = try @lengths.find(length)
   Column { smallest: @rows[0].diameter, volumes: @rows.map(row => row.volumes[at]) }
 }
@@ -35,4 +39,20 @@ pub fn VolumeTable.column(self, length: LogLength) -> Column? {
 // table, since the nearest row could be far from the truth.
 pub fn Column.volume(self, small_end: Inches) -> Volume? {
   @volumes.get(small_end.to_int(:down) - @smallest)
+}
+
+// What a scaler reads from the table: the row for the whole inches, under the log's length.
+pub spec fn listed_volume(table: VolumeTable, length: LogLength, small_end: Inches) -> Volume? {
+  row = try table.rows.find_where(row => row.diameter == small_end.units / 10)
+  table.rows[row].volumes[try table.lengths.find(length)]
+}
+
+pub spec fn is_column(table: VolumeTable, length: LogLength, column: Column) -> Bool {
+  every small_end: Inches {
+    column.volume(small_end) == listed_volume(table, length, small_end)
+  }
+}
+
+proof fn rows_by_inch(table: VolumeTable) {
+  claim every i in 0..table.rows.size { table.rows[i].diameter == table.rows[0].diameter + i }
 }
