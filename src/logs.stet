@@ -50,6 +50,16 @@ pub fn cut(stem: Stem, offer: Offer, bottom: Feet) -> Log? fails OffTable {
       and log.small_end == stem.diameter(log.top)
   }
 
+  claim if succeeds and result is some(log) {
+    offer.volumes.volume(log.small_end) is some(listed)
+      and is_priced(
+        log,
+        rates_of(offer),
+        listed,
+        stems.unsound_share(stem.defects, bottom, log.top),
+      )
+  }
+
   end = bottom + offer.length + offer.trim
   if bottom < stem.stump or end > stem.top { return none }
 
@@ -81,6 +91,46 @@ pub spec fn is_permitted(stem: Stem, offer: Offer, bottom: Feet) -> Bool {
     and (offer.max_diameter is not some(largest) or stem.diameter(bottom) <= largest)
     and stem.is_fit(bottom, Feet.units(top), offer.worst_grade)
 }
+
+// The price and the costs are in ten-thousandths of a dollar.
+pub spec data Rates { unit: Unit, price: Int, felling: Int, hauling: Int, margin: Percent }
+
+pub spec fn rates_of(offer: Offer) -> Rates {
+  Rates {
+    unit: offer.unit,
+    price: offer.price.units,
+    felling: offer.felling.units,
+    hauling: offer.hauling.units,
+    margin: offer.margin,
+  }
+}
+
+// Says that the log has the right sound volume and lines of money, given the volume in its table
+// and its loss in hundredths of a percent.
+pub spec fn is_priced(log: Log, rates: Rates, listed: Volume, loss: Int) -> Bool {
+  account = log.account
+  log.volume.units == listed.units * 1000 - part_of(listed.units * 1000, loss)
+    and account.gross.units == cost_of(listed, rates.unit, rates.price)
+    and account.defects.units == part_of(account.gross.units, loss)
+    and account.felling.units == cost_of(listed, rates.unit, rates.felling)
+    and account.hauling.units == cost_of(listed, rates.unit, rates.hauling)
+    and account.margin.units
+      == part_of(account.gross.units - account.defects.units, rates.margin.units)
+}
+
+// In millionths of a dollar, rounded down. The units are written out again, so that a slip in the
+// table of them can't pass.
+spec fn cost_of(listed: Volume, unit: Unit, rate: Int) -> Int {
+  ten_millionths = listed.units * rate
+  match unit {
+    :board_feet => ten_millionths / 10_000
+    :cubic_feet => ten_millionths / 1000
+    :cords | :tons => ten_millionths / 10
+  }
+}
+
+// That many hundredths of a percent of the whole, with a half going up.
+spec fn part_of(whole: Int, hundredths: Int) -> Int { (whole * hundredths + 5000) / 10_000 }
 
 // The mill pays only for sound wood, but unsound wood costs as much to fell and haul.
 fn account_for(offer: Offer, volume: Volume, loss: Percent) -> Account {

@@ -21,6 +21,16 @@ test "a bolt is priced by the cord" {
   expect log.account == Account { gross: 8, felling: 3.2, hauling: 1.6, margin: 0.8 }
 }
 
+test "cubic feet are priced by the hundred, and tons by the ton" {
+  (unit, gross) = each((Unit.cubic_feet, Amount(0.08)), (Unit.tons, Amount(8)))
+  var measured = tables()
+  measured.volumes["bolts"].unit = unit
+  offer = sale_of([("log", pulp())]).offers(measured, "pine")[0]
+  log = cut(stem_of(tree("pine")), offer, 40) else panic("it is permitted")
+  expect log.volume == 0.08 and log.account.gross == gross
+  expect log.account.felling * 5 == gross * 2 and log.account.hauling * 5 == gross
+}
+
 test "rot lowers what the mill pays, but not the cost of getting there" {
   log = cut_from(tree("pine", [Defect { loss: 50 }]), sawlog(), 1) else panic("it is permitted")
   expect log.volume == 60.5

@@ -23,6 +23,8 @@ pub data Defect {
 
 // Returns how much of the stretch from `bottom` to `top` has this defect, in tenths of a foot.
 fn Defect.overlap(self, bottom: Feet, top: Feet) -> Int {
+  claim result == tenths_covered(self, bottom, top) by { count_covered(self, bottom, top) }
+
   max(min(top, @to else top).units - max(bottom, @from).units, 0)
 }
 
@@ -71,6 +73,8 @@ pub fn Stem.diameter(self, at: Feet) -> Inches {
 // Says whether a log from `bottom` to `top` would be free of culled wood, and of `worst_grade` or
 // better. With no `worst_grade`, any grade will do.
 pub fn Stem.is_fit(self, bottom: Feet, top: Feet, worst_grade: Grade?) -> Bool {
+  claim result == is_clear(@defects, bottom, top, worst_grade)
+
   @defects.all(defect => {
     defect.overlap(bottom, top) == 0
       or (defect.loss < 100 and defect.grade <= (worst_grade else defect.grade))
@@ -82,6 +86,8 @@ pub fn Stem.is_fit(self, bottom: Feet, top: Feet, worst_grade: Grade?) -> Bool {
 pub fn Stem.loss(self, bottom: Feet, top: Feet) -> Percent {
   require bottom < top
 
+  claim result.units == unsound_share(@defects, bottom, top)
+
   length = top.units - bottom.units
   whole = Percent(100).units * length
   var lost = 0
@@ -91,4 +97,38 @@ pub fn Stem.loss(self, bottom: Feet, top: Feet) -> Percent {
   }
 
   Percent.units((lost + length / 2) / length)
+}
+
+// Says that each defect that reaches into the log is one that its product allows.
+pub spec fn is_clear(defects: [Defect], bottom: Feet, top: Feet, worst_grade: Grade?) -> Bool {
+  every defect in defects {
+    if tenths_covered(defect, bottom, top) > 0 {
+      defect.loss != 100 and (worst_grade is not some(worst) or defect.grade <= worst)
+    }
+  }
+}
+
+// The average loss along the log, to the nearest hundredth of a percent, and at most all of it.
+pub spec fn unsound_share(defects: [Defect], bottom: Feet, top: Feet) -> Int {
+  length = max(top.units - bottom.units, 1)
+  lost = defects.sum(defect => tenths_covered(defect, bottom, top) * defect.loss.units)
+  min((2 * lost + length) / (2 * length), 10_000)
+}
+
+// Counts the tenths of a foot in the log that have this defect, one at a time.
+spec fn tenths_covered(defect: Defect, bottom: Feet, top: Feet) -> Int {
+  range_list(bottom.units, top.units)
+    .count(at => defect.from.units <= at and (defect.to is not some(end) or at < end.units))
+}
+
+proof fn count_covered(defect: Defect, bottom: Feet, top: Feet) {
+  decreases top.units
+  claim tenths_covered(defect, bottom, top)
+    == max(min(top, defect.to else top).units - max(bottom, defect.from).units, 0)
+
+  if bottom < top {
+    count_covered(defect, bottom, Feet.units(top.units - 1))
+    prove range_list(bottom.units, top.units)
+      == range_list(bottom.units, top.units - 1) + [top.units - 1]
+  }
 }
