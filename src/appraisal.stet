@@ -4,8 +4,10 @@ import ./bucking
 import ./cruise { Cruise, Design, Total }
 import ./logs { Account, Log }
 import ./market { Offer, Sale, Tables }
+import ./rules
 import ./statements { Statement, add, adds_up, before_roads }
 import ./stems { Stem, Tree }
+import ./taper { Taper }
 import ./units { Amount, Dbh, Usd }
 import ./volumes { Unit }
 
@@ -28,25 +30,80 @@ BadTree is Shown {
 
 // Returns every measured tree with its most valuable logs, in the cruise's order.
 pub fn cut_sample(tables: Tables, sale: Sale, sample: Cruise) -> List<CutTree> {
+  // Each tree comes back once, in its place, with logs from its own measurements.
+  claim if succeeds {
+    are_cut(tables, sale, tally(sample.plots.entry_list()), result)
+  }
+
   sale.check(tables)
 
   var cut = List<CutTree>(), offers = Map<Text, List<Offer>>()
+  spec plots = sample.plots.entry_list()
+  spec var done = 0
   for plot, trees in sample.plots {
+    invariant 0 <= done <= plots.size and identical(_rest.entry_list(), plots[done..])
+    invariant every species, found in offers { market.are_offers(tables, sale, species, found) }
+    invariant are_cut(tables, sale, tally(plots[..done]), cut)
+
     for index, tree in trees {
+      invariant every species, found in offers { market.are_offers(tables, sale, species, found) }
+      invariant are_cut(tables, sale, tally(plots[..done]) + numbered(plot, trees[..index]), cut)
+
       number = index + 1
       taper = tables.tapers.get(tree.species)
         else fail BadTree { plot, number, reason: :no_taper(tree.species) }
       if not offers.has(tree.species) { offers[tree.species] = sale.offers(tables, tree.species) }
 
-      best = bucking.buck(Stem.new(tree, taper, sale.stump_height), offers[tree.species]) catch e {
+      best = cut_tree(tables, sale, tree, taper, offers[tree.species]) catch e {
         fail BadTree { plot, number, reason: :off_table(e) }
       }
 
       cut.push(CutTree { plot, number, species: tree.species, dbh: tree.dbh, logs: best })
     }
+
+    spec done += 1
   }
 
   cut
+}
+
+pub spec data Measured { plot: Text, number: Int, tree: Tree }
+
+// Lists all the trees of these plots, in order.
+pub spec fn tally(plots: [MapEntry<Text, List<Tree>>]) -> [Measured] {
+  plots.flat_map(plot => numbered(plot.key, plot.value))
+}
+
+spec fn numbered(plot: Str, trees: [Tree]) -> List<Measured> {
+  range_list(0, trees.size).map(i => Measured { plot, number: i + 1, tree: trees[i] })
+}
+
+spec fn are_cut(tables: Tables, sale: Sale, measured: [Measured], cut: [CutTree]) -> Bool {
+  cut.size == measured.size and every i in 0..cut.size { is_cut(tables, sale, measured[i], cut[i]) }
+}
+
+spec fn is_cut(tables: Tables, sale: Sale, measured: Measured, cut: CutTree) -> Bool {
+  opaque
+  tree = measured.tree
+  cut.plot == measured.plot
+    and cut.number == measured.number
+    and cut.species == tree.species
+    and cut.dbh == tree.dbh
+    and rules.is_cutting(tables, sale, tree, cut.logs)
+    and rules.is_harmless(tables, sale, tree, cut.logs)
+}
+
+fn cut_tree(tables: Tables, sale: Sale, tree: Tree, taper: Taper, offers: [Offer]) -> List<Log> {
+  proved require tables.tapers.get(tree.species) == taper
+  proved require market.are_offers(tables, sale, tree.species, offers)
+  claim if succeeds { rules.is_cutting(tables, sale, tree, result) }
+  claim if succeeds { rules.is_harmless(tables, sale, tree, result) }
+
+  stem = Stem.new(tree, taper, sale.stump_height)
+  best = bucking.buck(stem, offers)
+  proof rules.plan_is_cutting(tables, sale, tree, stem, offers, best)
+  proof rules.cutting_is_harmless(tables, sale, tree, best)
+  best
 }
 
 pub data Appraisal {

@@ -3,7 +3,7 @@ import ./market { Product }
 import ./samples { cruise_of, pulp, sale, sale_of, sawlog, tables, tree }
 import ./taper
 import ./volumes
-import ./units { Feet, Percent }
+import ./units { Feet, Inches, Percent }
 
 // This has room for one 16 ft sawlog, of 121 board feet.
 fn short(species: Str) -> Tree { Tree { ..tree(species), usable_height: 17.5 } }
@@ -15,6 +15,24 @@ test "each tree is cut for its own species' buyers" {
   cut = cut_sample(tables(), long_logs(), sample)
   expect cut.map(each => "{each.plot} {each.number} {each.logs.map(log => log.account.gross)}")
     == ["P1 1 [48.400000]", "P1 2 []", "P3 1 [121.000000]"]
+}
+
+test "each tree is cut by its own species' taper and its own measurements" {
+  var mixed = tables()
+  mixed.tapers["pine"] = [
+    taper.Point { height: 0, diameter: 90 },
+    taper.Point { height: 100, diameter: 90 },
+  ]
+  plot = [short("oak"), short("pine"), Tree { ..short("oak"), dbh: 24, height: 70 }]
+  cut = cut_sample(mixed, long_logs(), cruise_of([plot]))
+  expect cut.map(each => each.logs[0].small_end) == [15.6, 18, 18]
+}
+
+test "a minimum diameter counts to the tenth of an inch" {
+  // The only log that fits has a small end of 15.6.
+  (min_diameter, count) = each((Inches(15.6), 1), (Inches(15.7), 0))
+  terms = sale_of([("saw", Product { ..sawlog(), lengths: [16], min_diameter })])
+  expect cut_sample(tables(), terms, cruise_of([[short("oak")]]))[0].logs.size == count
 }
 
 test "the sale's stump height is left on every tree" {

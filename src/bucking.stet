@@ -103,7 +103,7 @@ pub spec fn is_offered(stem: Stem, offers: [Offer], log: Log) -> Bool {
     and any offer in offers { is_cut(stem, offer, log) }
 }
 
-spec fn is_cut(stem: Stem, offer: Offer, log: Log) -> Bool {
+pub spec fn is_cut(stem: Stem, offer: Offer, log: Log) -> Bool {
   cut(stem, offer, log.bottom) returns some(same) and same == log
 }
 

@@ -22,6 +22,8 @@ pub type Taper = List<Point>
 pub fn diameter_at(taper: Taper, dbh: Dbh, height: TreeHeight, at: Feet) -> Inches {
   require at <= height
 
+  claim never panics
+  claim terminates
   claim any i in 1..taper.size { is_on_line(taper[i - 1], taper[i], dbh, height, at, result) }
 
   // Heights are compared as percent times feet, which needs no division.
@@ -35,6 +37,12 @@ pub fn diameter_at(taper: Taper, dbh: Dbh, height: TreeHeight, at: Feet) -> Inch
   to_above = above.height.units * height.units - position
   weighted =
     dbh.units * below.diameter.units * to_above + dbh.units * above.diameter.units * from_below
+  proof blend_fits(
+    dbh.units * below.diameter.units,
+    dbh.units * above.diameter.units,
+    from_below,
+    to_above,
+  )
   Inches.units(weighted / (from_below + to_above) / hundred_percent)
 }
 

@@ -93,3 +93,14 @@ proof fn blend_falls(wide: Int, narrow: Int, from_wide: Int, to_narrow: Int, ste
   claim blend(wide, narrow, from_wide + step, to_narrow - step)
     <= blend(wide, narrow, from_wide, to_narrow)
 }
+
+// A diameter between two of a table's points fits in Inches.
+proof fn blend_fits(wide: Int, narrow: Int, from_wide: Int, to_narrow: Int) {
+  require 200_000_000 >= wide >= narrow >= 0,
+    from_wide >= 0,
+    to_narrow >= 0,
+    from_wide + to_narrow > 0
+  claim 0 <= (wide * to_narrow + narrow * from_wide) / (from_wide + to_narrow) <= 200_000_000
+
+  blend_ends(wide, narrow, from_wide, to_narrow)
+}

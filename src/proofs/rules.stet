@@ -1,0 +1,75 @@
+// Why what's proved of a stem and its offers holds of the tree and the sale that they came from.
+part of rules
+
+pub spec fn is_stem_of(tables: Tables, sale: Sale, tree: Tree, stem: Stem) -> Bool {
+  taper = tables.tapers.get(tree.species) else return false
+  stem.stump == sale.stump_height
+    and stem.top == (tree.usable_height else tree.height)
+    and stem.defects == tree.defects
+    and every at: Feet {
+      if at <= stem.top {
+        stem.diameter(at) == diameter_at(taper, tree.dbh, tree.height, at)
+      }
+    }
+}
+
+pub proof fn plan_is_cutting(
+  tables: Tables,
+  sale: Sale,
+  tree: Tree,
+  stem: Stem,
+  offers: [Offer],
+  plan: [Log],
+) {
+  require is_stem_of(tables, sale, tree, stem),
+    market.are_offers(tables, sale, tree.species, offers)
+  require bucking.is_plan(stem, offers, plan)
+  claim is_cutting(tables, sale, tree, plan)
+
+  prove every log in plan { is_saleable(tables, sale, tree, log) } by {
+    if offers.first_where(offer => bucking.is_cut(stem, offer, log)) is some(offer) {
+      cut_is_saleable(tables, sale, tree, stem, offer, log)
+    }
+  }
+}
+
+proof fn cut_is_saleable(
+  tables: Tables,
+  sale: Sale,
+  tree: Tree,
+  stem: Stem,
+  offer: Offer,
+  log: Log,
+) {
+  require is_stem_of(tables, sale, tree, stem), market.is_offer(tables, sale, tree.species, offer)
+  require bucking.is_cut(stem, offer, log)
+  claim is_saleable(tables, sale, tree, log)
+}
+
+pub proof fn cutting_is_harmless(tables: Tables, sale: Sale, tree: Tree, cutting: [Log]) {
+  require is_cutting(tables, sale, tree, cutting)
+  claim is_harmless(tables, sale, tree, cutting)
+
+  prove every log in cutting {
+    sale.stump_height <= log.bottom < log.top <= (tree.usable_height else tree.height)
+      and is_thick_enough(tables, sale, tree, log)
+  } by {
+    saleable_is_thick_enough(tables, sale, tree, log)
+  }
+}
+
+proof fn saleable_is_thick_enough(tables: Tables, sale: Sale, tree: Tree, log: Log) {
+  require is_saleable(tables, sale, tree, log)
+  claim sale.stump_height <= log.bottom < log.top <= (tree.usable_height else tree.height)
+  claim is_thick_enough(tables, sale, tree, log)
+
+  if tables.tapers.get(tree.species) is some(table) {
+    prove every at: Feet {
+      if at <= log.top {
+        diameter_at(table, tree.dbh, tree.height, at) >= log.small_end
+      }
+    } by {
+      taper.never_widens(table, tree.dbh, tree.height, at, log.top)
+    }
+  }
+}
