@@ -91,6 +91,7 @@ spec fn is_cut(tables: Tables, sale: Sale, measured: Measured, cut: CutTree) -> 
     and cut.dbh == tree.dbh
     and rules.is_cutting(tables, sale, tree, cut.logs)
     and rules.is_harmless(tables, sale, tree, cut.logs)
+    and rules.is_most_valuable(tables, sale, tree, cut.logs)
 }
 
 fn cut_tree(tables: Tables, sale: Sale, tree: Tree, taper: Taper, offers: [Offer]) -> List<Log> {
@@ -98,11 +99,18 @@ fn cut_tree(tables: Tables, sale: Sale, tree: Tree, taper: Taper, offers: [Offer
   proved require market.are_offers(tables, sale, tree.species, offers)
   claim if succeeds { rules.is_cutting(tables, sale, tree, result) }
   claim if succeeds { rules.is_harmless(tables, sale, tree, result) }
+  claim if succeeds { rules.is_most_valuable(tables, sale, tree, result) }
 
   stem = Stem.new(tree, taper, sale.stump_height)
   best = bucking.buck(stem, offers)
   proof rules.plan_is_cutting(tables, sale, tree, stem, offers, best)
   proof rules.cutting_is_harmless(tables, sale, tree, best)
+  prove every other: List<Log> {
+    if rules.is_cutting(tables, sale, tree, other) { bucking.is_plan(stem, offers, other) }
+  } by {
+    rules.cutting_is_plan(tables, sale, tree, stem, offers, other)
+  }
+
   best
 }
 

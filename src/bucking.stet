@@ -21,6 +21,10 @@ pub fn buck(stem: Stem, offers: [Offer]) -> List<Log> {
     }
   }
 
+  claim if succeeds {
+    every log in result { net(log) > 0 }
+  }
+
   // No wood is sold twice, or from outside the usable stem, and no mill gets a log that's too thin
   // anywhere along it.
   claim if succeeds {
@@ -121,7 +125,7 @@ pub spec fn is_thick_enough(stem: Stem, offers: [Offer], log: Log) -> Bool {
 // What the logs earn the owner, in an Amount's units.
 pub spec fn worth(plan: [Log]) -> Int { plan.sum(log => net(log)) }
 
-spec fn net(log: Log) -> Int {
+pub spec fn net(log: Log) -> Int {
   a = log.account
   a.gross.units - a.defects.units - a.felling.units - a.hauling.units - a.margin.units
 }

@@ -1,6 +1,8 @@
 import ./market { Product }
 import ./samples { pulp, sale, sale_of, sawlog, stem_of, tables, tree }
 import ./stems { Defect, Tree }
+import ./units { LogLength }
+import ./volumes { Row, VolumeTable }
 
 fn logs_of(standing: Tree, products: [(Text, Product)]) -> List<Text> {
   offers = sale_of(products).offers(tables(), standing.species)
@@ -37,6 +39,22 @@ test "the mill with the higher price loses if it's too far away" {
 test "a tie goes to the earlier product" {
   forked = Tree { ..tree("pine"), usable_height: 9.5 }
   expect logs_of(forked, [("b", pulp()), ("a", pulp())]) == ["b 1.0-9.0"]
+}
+
+test "a tie goes to the lower log, and then to the length listed first" {
+  // Every bolt here has the same volume, whatever its length or its place.
+  var flat = tables()
+  flat.volumes["bolts"] = VolumeTable {
+    unit: :cords,
+    lengths: [8, 9],
+    rows: List.filled_by(30, diameter => Row { diameter, volumes: [0.1, 0.1] }),
+  }
+
+  (first, second) = each((LogLength(8), LogLength(9)), (LogLength(9), LogLength(8)))
+  offers = sale_of([("pulp", Product { ..pulp(), lengths: [first, second] })]).offers(flat, "pine")
+  expect buck(stem_of(Tree { ..tree("pine"), usable_height: 15 }), offers) is [log]
+    and log.bottom == 1
+    and log.length == first
 }
 
 test "a log that would earn nothing stays in the woods" {

@@ -40,8 +40,9 @@ OffTable is Shown {
 // Returns the log that starts at `bottom`, or none if the offer doesn't permit one there.
 pub fn cut(stem: Stem, offer: Offer, bottom: Feet) -> Log? fails OffTable {
   claim never panics
+  claim terminates
   claim if succeeds { (result is not none) == is_permitted(stem, offer, bottom) }
-  claim if fails { is_permitted(stem, offer, bottom) }
+  claim fails == is_off_table(stem, offer, bottom)
   claim if succeeds and result is some(log) {
     log.product == offer.product
       and log.bottom == bottom
@@ -90,6 +91,11 @@ pub spec fn is_permitted(stem: Stem, offer: Offer, bottom: Feet) -> Bool {
     and stem.diameter(Feet.units(top)) >= offer.min_diameter
     and (offer.max_diameter is not some(largest) or stem.diameter(bottom) <= largest)
     and stem.is_fit(bottom, Feet.units(top), offer.worst_grade)
+}
+
+pub spec fn is_off_table(stem: Stem, offer: Offer, bottom: Feet) -> Bool {
+  top = bottom.units + offer.length.units + offer.trim.units
+  is_permitted(stem, offer, bottom) and offer.volumes.volume(stem.diameter(Feet.units(top))) is none
 }
 
 // The price and the costs are in ten-thousandths of a dollar.

@@ -57,6 +57,13 @@ spec fn permits(
     and stems.is_clear(tree.defects, bottom, top, product.worst_grade)
 }
 
+// Says that no other way to cut the tree earns the owner more, and that every log earns something.
+pub spec fn is_most_valuable(tables: Tables, sale: Sale, tree: Tree, cutting: [Log]) -> Bool {
+  (every log in cutting { bucking.net(log) > 0 }) and every other: List<Log> {
+    if is_cutting(tables, sale, tree, other) { bucking.worth(other) <= bucking.worth(cutting) }
+  }
+}
+
 // Says that no wood is sold twice or from outside the usable stem, and that no mill gets a log
 // that's too thin anywhere along it.
 pub spec fn is_harmless(tables: Tables, sale: Sale, tree: Tree, cutting: [Log]) -> Bool {

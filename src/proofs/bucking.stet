@@ -18,6 +18,7 @@ spec fn is_reached(stem: Stem, offers: [Offer], best: [Best], at: Int, choice: B
   choice.value >= best[at + 1].value and match choice.log {
     some(log) => log.bottom.units == at
       and is_offered(stem, offers, log)
+      and net(log) > 0
       and choice.value.units == net(log) + best[log.top.units].value.units
     none => choice.value == best[at + 1].value
   }

@@ -46,6 +46,64 @@ proof fn cut_is_saleable(
   claim is_saleable(tables, sale, tree, log)
 }
 
+// The search leaves out no log that the sale permits.
+pub proof fn cutting_is_plan(
+  tables: Tables,
+  sale: Sale,
+  tree: Tree,
+  stem: Stem,
+  offers: [Offer],
+  cutting: [Log],
+) {
+  require is_stem_of(tables, sale, tree, stem),
+    market.are_offers(tables, sale, tree.species, offers)
+  require is_cutting(tables, sale, tree, cutting)
+  claim bucking.is_plan(stem, offers, cutting)
+
+  prove every log in cutting { bucking.is_offered(stem, offers, log) } by {
+    saleable_is_offered(tables, sale, tree, stem, offers, log)
+  }
+}
+
+proof fn saleable_is_offered(
+  tables: Tables,
+  sale: Sale,
+  tree: Tree,
+  stem: Stem,
+  offers: [Offer],
+  log: Log,
+) {
+  require is_stem_of(tables, sale, tree, stem),
+    market.are_offers(tables, sale, tree.species, offers)
+  require is_saleable(tables, sale, tree, log)
+  claim bucking.is_offered(stem, offers, log)
+
+  prove any offer in offers { offer.product == log.product and offer.length == log.length }
+
+  if offers.first_where(offer => offer.product == log.product and offer.length == log.length)
+      is some(offer) {
+    saleable_is_cut(tables, sale, tree, stem, offer, log)
+  }
+}
+
+proof fn saleable_is_cut(
+  tables: Tables,
+  sale: Sale,
+  tree: Tree,
+  stem: Stem,
+  offer: Offer,
+  log: Log,
+) {
+  require is_stem_of(tables, sale, tree, stem), market.is_offer(tables, sale, tree.species, offer)
+  require is_saleable(tables, sale, tree, log),
+    offer.product == log.product,
+    offer.length == log.length
+  claim bucking.is_cut(stem, offer, log)
+
+  prove logs.is_permitted(stem, offer, log.bottom)
+  prove not logs.is_off_table(stem, offer, log.bottom)
+}
+
 pub proof fn cutting_is_harmless(tables: Tables, sale: Sale, tree: Tree, cutting: [Log]) {
   require is_cutting(tables, sale, tree, cutting)
   claim is_harmless(tables, sale, tree, cutting)
