@@ -30,6 +30,9 @@ BadTree is Shown {
 
 // Returns every measured tree with its most valuable logs, in the cruise's order.
 pub fn cut_sample(tables: Tables, sale: Sale, sample: Cruise) -> List<CutTree> {
+  // It's refused just when the tables lack something that the sale or a tree needs.
+  claim succeeds == (market.is_covered(tables, sale) and are_on_tables(tables, sale, sample))
+
   // Each tree comes back once, in its place, with logs from its own measurements.
   claim if succeeds {
     are_cut(tables, sale, tally(sample.plots.entry_list()), result)
@@ -44,10 +47,14 @@ pub fn cut_sample(tables: Tables, sale: Sale, sample: Cruise) -> List<CutTree> {
     invariant 0 <= done <= plots.size and identical(_rest.entry_list(), plots[done..])
     invariant every species, found in offers { market.are_offers(tables, sale, species, found) }
     invariant are_cut(tables, sale, tally(plots[..done]), cut)
+    invariant every i in 0..done {
+      every tree in plots[i].value { rules.is_on_tables(tables, sale, tree) }
+    }
 
     for index, tree in trees {
       invariant every species, found in offers { market.are_offers(tables, sale, species, found) }
       invariant are_cut(tables, sale, tally(plots[..done]) + numbered(plot, trees[..index]), cut)
+      invariant every i in 0..index { rules.is_on_tables(tables, sale, trees[i]) }
 
       number = index + 1
       taper = tables.tapers.get(tree.species)
@@ -78,6 +85,12 @@ spec fn numbered(plot: Str, trees: [Tree]) -> List<Measured> {
   range_list(0, trees.size).map(i => Measured { plot, number: i + 1, tree: trees[i] })
 }
 
+spec fn are_on_tables(tables: Tables, sale: Sale, sample: Cruise) -> Bool {
+  every _, trees in sample.plots {
+    every tree in trees { rules.is_on_tables(tables, sale, tree) }
+  }
+}
+
 spec fn are_cut(tables: Tables, sale: Sale, measured: [Measured], cut: [CutTree]) -> Bool {
   cut.size == measured.size and every i in 0..cut.size { is_cut(tables, sale, measured[i], cut[i]) }
 }
@@ -97,11 +110,13 @@ spec fn is_cut(tables: Tables, sale: Sale, measured: Measured, cut: CutTree) -> 
 fn cut_tree(tables: Tables, sale: Sale, tree: Tree, taper: Taper, offers: [Offer]) -> List<Log> {
   proved require tables.tapers.get(tree.species) == taper
   proved require market.are_offers(tables, sale, tree.species, offers)
+  claim succeeds == rules.is_on_tables(tables, sale, tree)
   claim if succeeds { rules.is_cutting(tables, sale, tree, result) }
   claim if succeeds { rules.is_harmless(tables, sale, tree, result) }
   claim if succeeds { rules.is_most_valuable(tables, sale, tree, result) }
 
   stem = Stem.new(tree, taper, sale.stump_height)
+  proof rules.volumes_agree(tables, sale, tree, stem, offers)
   best = bucking.buck(stem, offers)
   proof rules.plan_is_cutting(tables, sale, tree, stem, offers, best)
   proof rules.cutting_is_harmless(tables, sale, tree, best)

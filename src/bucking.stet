@@ -14,6 +14,7 @@ data Best { value: Amount = 0, log: Log? = none }
 // foot, and wood may be left between logs. Of two equal choices it takes the one that starts lower,
 // and then the earlier offer.
 pub fn buck(stem: Stem, offers: [Offer]) -> List<Log> {
+  claim succeeds == has_volumes(stem, offers, 0)
   claim if succeeds { is_plan(stem, offers, result) }
   claim if succeeds {
     every other: List<Log> {
@@ -64,12 +65,14 @@ pub fn buck(stem: Stem, offers: [Offer]) -> List<Log> {
 
 // Works down from the top, so that the best use of the wood above a log is always known.
 fn best_by_height(stem: Stem, offers: [Offer]) -> List<Best> {
+  claim succeeds == has_volumes(stem, offers, 0)
   claim if succeeds { is_solved(stem, offers, result, 0) }
 
   var best = List.filled(stem.top.units + 1, Best {})
   for at in reverse 0..stem.top.units {
     // Every height above this one is settled.
     invariant is_solved(stem, offers, best, at)
+    invariant has_volumes(stem, offers, at)
 
     best[at] = best_at(stem, offers, best, Feet.units(at))
   }
@@ -79,6 +82,7 @@ fn best_by_height(stem: Stem, offers: [Offer]) -> List<Best> {
 
 fn best_at(stem: Stem, offers: [Offer], best: [Best], bottom: Feet) -> Best {
   require bottom < stem.top, best.size == stem.top.units + 1
+  claim succeeds == every offer in offers { not logs.is_off_table(stem, offer, bottom) }
   claim if succeeds { is_best(stem, offers, best, bottom.units, result) }
 
   var choice = Best { value: best[bottom.units + 1].value }
@@ -93,6 +97,15 @@ fn best_at(stem: Stem, offers: [Offer], best: [Best], bottom: Feet) -> Best {
   }
 
   choice
+}
+
+// Says that every permitted log that starts at `from` or higher is on its volume table.
+pub spec fn has_volumes(stem: Stem, offers: [Offer], from: Int) -> Bool {
+  every bottom: Feet {
+    if bottom.units >= from {
+      every offer in offers { not logs.is_off_table(stem, offer, bottom) }
+    }
+  }
 }
 
 // Says that the offers permit each of these logs, and that each ends before the next begins.

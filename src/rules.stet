@@ -7,7 +7,7 @@ import ./logs { Log, Rates }
 import ./market { Offer, Product, Sale, Tables }
 import ./stems { Stem, Tree }
 import ./taper { Taper, diameter_at }
-import ./units { Feet, LogLength }
+import ./units { Feet, Inches, LogLength }
 import ./volumes { listed_volume }
 
 // Says that each log may be sold from this tree, and ends before the next begins.
@@ -47,7 +47,8 @@ spec fn permits(
   bottom: Feet,
   top: Feet,
 ) -> Bool {
-  product.lengths.has(length)
+  product.prices.has(tree.species)
+    and product.lengths.has(length)
     and top.units == bottom.units + length.units + product.trim.units
     and sale.stump_height <= bottom
     and top <= (tree.usable_height else tree.height)
@@ -82,4 +83,22 @@ spec fn is_thick_enough(tables: Tables, sale: Sale, tree: Tree, log: Log) -> Boo
       diameter_at(taper, tree.dbh, tree.height, at) >= product.min_diameter
     }
   }
+}
+
+// Says that the tree has a taper table, and that every log permitted from it has a volume.
+pub spec fn is_on_tables(tables: Tables, sale: Sale, tree: Tree) -> Bool {
+  opaque
+  taper = tables.tapers.get(tree.species) else return false
+  every _, product in sale.products {
+    every length: LogLength, bottom: Feet, top: Feet {
+      if permits(sale, product, taper, tree, length, bottom, top) {
+        has_volume(tables, product, length, diameter_at(taper, tree.dbh, tree.height, top))
+      }
+    }
+  }
+}
+
+spec fn has_volume(tables: Tables, product: Product, length: LogLength, small_end: Inches) -> Bool {
+  table = tables.volumes.get(product.volume_table) else return false
+  listed_volume(table, length, small_end) is not none
 }

@@ -131,3 +131,70 @@ proof fn saleable_is_thick_enough(tables: Tables, sale: Sale, tree: Tree, log: L
     }
   }
 }
+
+pub proof fn volumes_agree(tables: Tables, sale: Sale, tree: Tree, stem: Stem, offers: [Offer]) {
+  require is_stem_of(tables, sale, tree, stem),
+    market.are_offers(tables, sale, tree.species, offers)
+  claim bucking.has_volumes(stem, offers, 0) == is_on_tables(tables, sale, tree)
+
+  if is_on_tables(tables, sale, tree) {
+    prove every bottom: Feet {
+      every offer in offers { not logs.is_off_table(stem, offer, bottom) }
+    } by {
+      offer_has_volume(tables, sale, tree, stem, offer, bottom)
+    }
+  } else if bucking.has_volumes(stem, offers, 0) {
+    products_have_volumes(tables, sale, tree, stem, offers)
+  }
+}
+
+proof fn offer_has_volume(
+  tables: Tables,
+  sale: Sale,
+  tree: Tree,
+  stem: Stem,
+  offer: Offer,
+  bottom: Feet,
+) {
+  require is_stem_of(tables, sale, tree, stem), market.is_offer(tables, sale, tree.species, offer)
+  require is_on_tables(tables, sale, tree)
+  claim not logs.is_off_table(stem, offer, bottom)
+
+  if logs.is_permitted(stem, offer, bottom)
+      and tables.tapers.get(tree.species) is some(table)
+      and sale.products.get(offer.product) is some(product) {
+    top = Feet.units(bottom.units + offer.length.units + offer.trim.units)
+    prove permits(sale, product, table, tree, offer.length, bottom, top)
+    prove has_volume(tables, product, offer.length, stem.diameter(top))
+  }
+}
+
+proof fn products_have_volumes(
+  tables: Tables,
+  sale: Sale,
+  tree: Tree,
+  stem: Stem,
+  offers: [Offer],
+) {
+  require is_stem_of(tables, sale, tree, stem),
+    market.are_offers(tables, sale, tree.species, offers)
+  require bucking.has_volumes(stem, offers, 0)
+  claim is_on_tables(tables, sale, tree)
+
+  if tables.tapers.get(tree.species) is some(table) {
+    prove every name, product in sale.products {
+      every length: LogLength, bottom: Feet, top: Feet {
+        if permits(sale, product, table, tree, length, bottom, top) {
+          has_volume(tables, product, length, diameter_at(table, tree.dbh, tree.height, top))
+        }
+      }
+    } by {
+      if offers.first_where(offer => offer.product == name and offer.length == length)
+          is some(offer) {
+        prove market.is_offer(tables, sale, tree.species, offer)
+        prove logs.is_permitted(stem, offer, bottom)
+        prove not logs.is_off_table(stem, offer, bottom)
+      }
+    }
+  }
+}
