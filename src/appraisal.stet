@@ -143,6 +143,20 @@ pub data ProductVolume { product: Text, volume: Total, unit: Unit }
 pub fn appraise(tables: Tables, sale: Sale, sample: Cruise) -> Appraisal {
   spec road_costs = sale.roads.values().sum(cost => cost.units)
 
+  // Each species' trees, volumes and money are those of its own cut trees, averaged over all the
+  // plots.
+  claim if succeeds {
+    cut_sample(tables, sale, sample) returns cut and every each in result.species {
+      is_average(tables, sale, sample, cut.filter(tree => tree.species == each.name), each)
+    }
+  }
+
+  // Each species that was measured is listed once, in order of name, and no other is.
+  claim if succeeds {
+    cut_sample(tables, sale, sample) returns cut
+      and are_names(cut, result.species.map(each => each.name))
+  }
+
   // The total is the species' lines added up, less each road cost once.
   claim if succeeds {
     adds_up(result.species.map(each => each.money), result.total)
@@ -162,7 +176,7 @@ pub fn appraise(tables: Tables, sale: Sale, sample: Cruise) -> Appraisal {
 
   cut = cut_sample(tables, sale, sample)
   by_species = cut.group_by(tree => tree.species)
-  names = by_species.keys().sorted()
+  names = names_in(by_species)
   roads = sale.roads.values().sum(cost => Usd(cost))
   money = statements.share_roads(names.map(name => money_of(sample, by_species[name])), roads)
   species = List.filled_by(names.size, i => {
@@ -176,11 +190,104 @@ pub fn appraise(tables: Tables, sale: Sale, sample: Cruise) -> Appraisal {
   })
 
   prove species.map(each => each.money) == money
+  prove species.map(each => each.name) == names
+  prove every name in names {
+    by_species[name].size > 0
+      and cut.has(by_species[name][0])
+      and by_species[name][0].species == name
+  }
+
+  prove are_names(cut, names)
   Appraisal { species, total: statements.total_of(money, roads) }
+}
+
+spec fn are_names(cut: [CutTree], names: [Text]) -> Bool {
+  (every tree in cut { names.has(tree.species) })
+    and (every name in names { cut.any(tree => tree.species == name) })
+    and every i in 1..names.size { names[i - 1] < names[i] }
+}
+
+spec fn is_average(
+  tables: Tables,
+  sale: Sale,
+  sample: Cruise,
+  trees: [CutTree],
+  species: SpeciesValue,
+) -> Bool {
+  species.trees.units == average(sample, trees, _ => 1_000_000)
+    and is_average_money(sample, trees, species.money)
+    and are_average_volumes(tables, sale, sample, trees, species.volumes)
+}
+
+spec fn is_average_money(sample: Cruise, trees: [CutTree], money: Statement) -> Bool {
+  money.gross.units == average(sample, trees, tree => tree.logs.sum(log => log.account.gross.units))
+    and money.defects.units
+      == average(sample, trees, tree => tree.logs.sum(log => log.account.defects.units))
+    and money.felling.units
+      == average(sample, trees, tree => tree.logs.sum(log => log.account.felling.units))
+    and money.hauling.units
+      == average(sample, trees, tree => tree.logs.sum(log => log.account.hauling.units))
+    and money.margin.units
+      == average(sample, trees, tree => tree.logs.sum(log => log.account.margin.units))
+}
+
+// Says that there's a line for each product that the trees have a log of, in the sale's order.
+spec fn are_average_volumes(
+  tables: Tables,
+  sale: Sale,
+  sample: Cruise,
+  trees: [CutTree],
+  lines: [ProductVolume],
+) -> Bool {
+  lines.map(line => line.product) == sale.products.keys().filter(name => has_log_of(trees, name))
+    and every line in lines { is_average_volume(tables, sale, sample, trees, line) }
+}
+
+spec fn has_log_of(trees: [CutTree], product: Str) -> Bool {
+  any tree in trees {
+    any log in tree.logs { log.product == product }
+  }
+}
+
+spec fn is_average_volume(
+  tables: Tables,
+  sale: Sale,
+  sample: Cruise,
+  trees: [CutTree],
+  line: ProductVolume,
+) -> Bool {
+  product = sale.products.get(line.product) else return false
+  table = tables.volumes.get(product.volume_table) else return false
+  line.unit == table.unit
+    and line.volume.units == average(sample, trees, tree => volume_in(tree, line.product))
+}
+
+spec fn volume_in(tree: CutTree, product: Str) -> Int {
+  tree.logs.sum(log => if log.product == product { log.volume.units } else { 0 })
+}
+
+// Takes each tree's amount in millionths, and returns the stand's in hundredths.
+spec fn average(sample: Cruise, trees: [CutTree], amount_of: fn(CutTree) -> Int) -> Int {
+  cruise.over_the_stand(
+    sample,
+    trees.sum(tree => cruise.on_an_acre(sample.design, amount_of(tree), tree.dbh)),
+  )
+}
+
+fn names_in(by_species: Map<Text, List<CutTree>>) -> List<Text> {
+  claim every name in result { by_species.has(name) }
+  claim every name, _ in by_species { result.has(name) }
+  claim every i in 1..result.size { result[i - 1] < result[i] }
+
+  by_species.keys().sorted()
 }
 
 // Scales something that each of these trees has up to the whole stand.
 fn estimate(sample: Cruise, trees: [CutTree], amount_of: fn(CutTree) -> Amount) -> Total {
+  claim if succeeds {
+    result.units == average(sample, trees, tree => amount_of(tree).units)
+  }
+
   var sum = Amount(0)
   for tree in trees {
     sum = add(sum, sample.design.per_acre(amount_of(tree), tree.dbh))
@@ -190,6 +297,8 @@ fn estimate(sample: Cruise, trees: [CutTree], amount_of: fn(CutTree) -> Amount) 
 }
 
 fn money_of(sample: Cruise, trees: [CutTree]) -> Statement {
+  claim if succeeds { is_average_money(sample, trees, result) }
+
   Statement {
     gross: dollars(sample, trees, account => account.gross),
     defects: dollars(sample, trees, account => account.defects),
@@ -200,27 +309,39 @@ fn money_of(sample: Cruise, trees: [CutTree]) -> Statement {
 }
 
 fn dollars(sample: Cruise, trees: [CutTree], line_of: fn(Account) -> Amount) -> Usd {
+  claim if succeeds {
+    result.units == average(sample, trees, tree => tree.logs.sum(log => line_of(log.account).units))
+  }
+
   Usd.units(estimate(sample, trees, tree => tree.logs.sum(log => line_of(log.account))).units)
 }
 
 // Leaves out a product that these trees have no log of.
 fn volumes_of(tables: Tables, sale: Sale, sample: Cruise, trees: [CutTree]) -> List<ProductVolume> {
+  claim if succeeds { are_average_volumes(tables, sale, sample, trees, result) }
+
   var found = List<ProductVolume>()
   for name, product in sale.products {
     if not trees.any(tree => tree.logs.any(log => log.product == name)) { continue }
 
-    volume = estimate(sample, trees, tree => tree.logs.sum(log => if log.product == name {
-      log.volume
-    } else {
-      0
-    }))
-
     found.push(ProductVolume {
       product: name,
-      volume,
+      volume: volume_of(sample, trees, name),
       unit: tables.volumes[product.volume_table].unit,
     })
   }
 
   found
+}
+
+fn volume_of(sample: Cruise, trees: [CutTree], product: Str) -> Total {
+  claim if succeeds {
+    result.units == average(sample, trees, tree => volume_in(tree, product))
+  }
+
+  estimate(sample, trees, tree => tree.logs.sum(log => if log.product == product {
+    log.volume
+  } else {
+    0
+  }))
 }
