@@ -174,6 +174,10 @@ pub fn appraise(tables: Tables, sale: Sale, sample: Cruise) -> Appraisal {
       }
   }
 
+  claim if succeeds {
+    statements.are_fair_shares(result.species.map(each => each.money), road_costs)
+  }
+
   cut = cut_sample(tables, sale, sample)
   by_species = cut.group_by(tree => tree.species)
   names = names_in(by_species)

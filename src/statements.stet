@@ -67,7 +67,22 @@ pub fn share_roads(species: [Statement], roads: Usd) -> List<Statement> {
   claim result.sum(each => each.roads.units)
     == if species.any(each => before_roads(each) > 0) { roads.units } else { 0 }
 
+  claim are_fair_shares(result, roads.units)
+
   weights = species.map(each => max(Statement { ..each, roads: 0 }.value().units, 0))
   shares = roads.split_by_weights(weights) else List.filled(species.size, Usd(0))
   List.filled_by(species.size, i => Statement { ..species[i], roads: shares[i] })
+}
+
+// Says that each species' share is within a cent of its part of the value before roads. So none is
+// paid for the roads, and one with no value bears nothing.
+pub spec fn are_fair_shares(species: [Statement], roads: Int) -> Bool {
+  whole = species.sum(each => max(before_roads(each), 0))
+  every each in species {
+    if before_roads(each) <= 0 {
+      each.roads == 0
+    } else {
+      -whole < each.roads.units * whole - roads * before_roads(each) < whole
+    }
+  }
 }
