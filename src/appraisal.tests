@@ -1,5 +1,5 @@
-import math
 import ./market { Product }
+import ./model
 import ./samples { cruise_of, pulp, sale, sale_of, sawlog, tables, tree }
 import ./taper
 import ./volumes
@@ -141,8 +141,7 @@ test "the most valuable tree that the limits allow is appraised" {
   expect appraise(largest, terms, sample).total.gross == 4_000_000_000_000
 }
 
-// The rest compares `appraise` with a plain model, which works in floats and from the stump up. It
-// has the numbers of samples.tests written out, and calls none of the library.
+// The rest compares the library with the plain model in model.tests.
 
 type Species = oak | pine | elm
 type Tenths = Int where 0 <= it <= 600
@@ -188,58 +187,6 @@ fn Drawn.measured(self) -> Tree {
   }
 }
 
-// Returns what a log earns, or none if nobody would take it.
-fn model_log(drawn: Drawn, is_sawlog: Bool, feet: Int, bottom: Int, top: Int) -> F64? {
-  if bottom < 10 or drawn.species == :elm or (drawn.species == :oak and not is_sawlog) {
-    return none
-  }
-
-  inches = drawn.dbh * (drawn.height() - top) / drawn.height() / 10
-  if inches < if is_sawlog { 10 } else { 4 } { return none }
-
-  var lost = 0.0
-  for fault in drawn.faults {
-    shared = min(top, fault.end(drawn.height())) - max(bottom, fault.from)
-    if shared <= 0 { continue }
-    if fault.loss == :cull or (fault.is_knotty and is_sawlog) { return none }
-    lost += F64(shared * percent_of(fault.loss) * 100)
-  }
-
-  paid_for = 0.9 * max(1.0 - (lost / F64(top - bottom)).round() / 10_000.0, 0.0)
-  if not is_sawlog { return F64(inches) / 100.0 * (100.0 * paid_for - 60.0) }
-
-  price = if drawn.species == :oak { 1000.0 } else { 400.0 }
-  F64((inches - 4) * (inches - 4) * feet) / 16_000.0 * (price * paid_for - 200.0)
-}
-
-fn model_tree(drawn: Drawn) -> F64 {
-  var best_below: List<F64> = [0.0]
-  for top in 1..=drawn.height() - drawn.unusable {
-    var best = best_below[top - 1]
-    for (is_sawlog, feet) in [(true, 8), (true, 12), (true, 16), (false, 8)] {
-      bottom = top - feet * 10 - if is_sawlog { 5 } else { 0 }
-      value = model_log(drawn, is_sawlog, feet, bottom, top) else continue
-      best = max(best, best_below[bottom] + value)
-    }
-
-    best_below.push(best)
-  }
-
-  best_below[best_below.size - 1]
-}
-
-fn model_species(plots: DrawnPlots, species: Species, by_prism: Bool) -> F64 {
-  var per_acre = 0.0
-  for plot in plots {
-    for drawn in plot.filter(each => each.species == species) {
-      basal_area = math.pi * (F64(drawn.dbh) / 240.0).powi(2)
-      per_acre += model_tree(drawn) * if by_prism { 20.0 / basal_area } else { 10.0 }
-    }
-  }
-
-  per_acre / F64(plots.size) * 10.0
-}
-
 test "each species is worth what a plain model says" (plots: DrawnPlots, by_prism: Bool) {
   var sample = cruise_of(plots.map(plot => plot.map(drawn => drawn.measured())))
   if by_prism { sample.design = :prism(20) }
@@ -247,9 +194,10 @@ test "each species is worth what a plain model says" (plots: DrawnPlots, by_pris
 
   for species in Species.all {
     money = found.species.first_where(each => each.name == species.name)?.money else Statement {}
+    expected = model.species_value(tables(), sale(), sample, species.name)
 
     // Five lines are each rounded by up to half a cent, and the logs by far less.
-    expect (F64(money.value() + money.roads) - model_species(plots, species, by_prism)).abs() < 0.03
+    expect (F64(money.value() + money.roads) - expected).abs() < 0.03
   }
 
   // Roads change nothing but the bottom line.

@@ -1,0 +1,126 @@
+// A plain model of an appraisal, which works in floats and from the stump up. It reads the same
+// records as the library, but calls none of its functions.
+import math
+import ./cruise { Cruise }
+import ./market { Product, Sale, Tables }
+import ./stems { Tree }
+import ./units { Feet }
+
+pub data Log {
+  top: Int,        // in tenths of a foot
+  small_end: Int,  // in tenths of an inch
+  volume: F64,
+  gross: F64,
+  defects: F64,
+  felling: F64,
+  hauling: F64,
+  margin: F64,
+}
+
+fn Log.value(self) -> F64 { @gross - @defects - @felling - @hauling - @margin }
+
+// Heights and diameters are in whole tenths, since a float could land on the wrong side of a limit.
+fn diameter(tables: Tables, tree: Tree, at: Int) -> Int {
+  points = tables.tapers[tree.species]
+  height = tree.height.units
+  next = points.find_where(point => point.height.units * height > at * 10_000) else points.size - 1
+  low = points[next - 1]
+  span = (points[next].height.units - low.height.units) * height
+  fall =
+    (low.diameter.units - points[next].diameter.units) * (at * 10_000 - low.height.units * height)
+  tree.dbh.units * (low.diameter.units * span - fall) / (span * 10_000)
+}
+
+// Returns the log that starts `bottom` tenths of a foot up, or none if the mill wouldn't take it.
+pub fn log_at(
+  tables: Tables,
+  sale: Sale,
+  tree: Tree,
+  product: Product,
+  length: Feet,
+  bottom: Int,
+) -> Log? {
+  price = try product.prices.get(tree.species)
+  top = bottom + length.units + product.trim.units
+  if not product.lengths.any(each => each == length) { return none }
+  if bottom < sale.stump_height.units or top > (tree.usable_height else tree.height).units {
+    return none
+  }
+
+  small_end = diameter(tables, tree, top)
+  if small_end < product.min_diameter.units { return none }
+  if product.max_diameter is some(most) and diameter(tables, tree, bottom) > most.units {
+    return none
+  }
+
+  var lost = 0.0
+  for defect in tree.defects {
+    shared = min(top, (defect.to else tree.height).units) - max(bottom, defect.from.units)
+    if shared <= 0 { continue }
+    if defect.loss == 100 or defect.grade > (product.worst_grade else 99) { return none }
+    lost += F64(shared * defect.loss.units)
+  }
+
+  sound = max(1.0 - (lost / F64(top - bottom)).round() / 10_000.0, 0.0)
+  table = tables.volumes[product.volume_table]
+  column = table.lengths.find_where(each => each == length) else panic("the table has each length")
+  volume = F64(table.rows[small_end / 10 - table.rows[0].diameter].volumes[column])
+  priced = match table.unit {
+    :board_feet => volume / 1000.0
+    :cubic_feet => volume / 100.0
+    :cords | :tons => volume
+  }
+
+  gross = priced * F64(price)
+  Log {
+    top,
+    small_end,
+    volume: volume * sound,
+    gross,
+    defects: gross * (1.0 - sound),
+    felling: priced * F64(product.felling),
+    hauling: priced * F64(product.miles) * F64(product.hauling_per_mile),
+    margin: gross * sound * F64(sale.margin) / 100.0,
+  }
+}
+
+// Returns the most that a tree can earn its owner.
+pub fn tree_value(tables: Tables, sale: Sale, tree: Tree) -> F64 {
+  var best_below: List<F64> = [0.0]
+  for top in 1..=tree.height.units {
+    var best = best_below[top - 1]
+    for _, product in sale.products {
+      for length in product.lengths {
+        bottom = top - length.units - product.trim.units
+        log = log_at(tables, sale, tree, product, length, bottom) else continue
+        best = max(best, best_below[bottom] + log.value())
+      }
+    }
+
+    best_below.push(best)
+  }
+
+  best_below[best_below.size - 1]
+}
+
+// Returns how many of the stand's trees a measured one stands for.
+pub fn stands_for(sample: Cruise, dbh: F64) -> F64 {
+  per_acre = match sample.design {
+    :fixed_acres(size) => 1.0 / F64(size)
+    :prism(factor) => F64(factor) / (math.pi * (dbh / 24.0).powi(2))
+  }
+
+  per_acre * F64(sample.acres) / F64(sample.plots.size)
+}
+
+// Returns what a species is worth before roads.
+pub fn species_value(tables: Tables, sale: Sale, sample: Cruise, species: Str) -> F64 {
+  var value = 0.0
+  for _, trees in sample.plots {
+    for tree in trees.filter(each => each.species == species) {
+      value += tree_value(tables, sale, tree) * stands_for(sample, F64(tree.dbh))
+    }
+  }
+
+  value
+}
