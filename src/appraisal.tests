@@ -1,3 +1,4 @@
+import ./drawn { Job }
 import ./market { Product }
 import ./model
 import ./samples { cruise_of, pulp, sale, sale_of, sawlog, tables, tree }
@@ -188,7 +189,7 @@ fn Drawn.measured(self) -> Tree {
 }
 
 test "each species is worth what a plain model says" (plots: DrawnPlots, by_prism: Bool) {
-  var sample = cruise_of(plots.map(plot => plot.map(drawn => drawn.measured())))
+  var sample = cruise_of(plots.map(plot => plot.map(each => each.measured())))
   if by_prism { sample.design = :prism(20) }
   found = appraise(tables(), sale(), sample)
 
@@ -203,4 +204,112 @@ test "each species is worth what a plain model says" (plots: DrawnPlots, by_pris
   // Roads change nothing but the bottom line.
   no_roads = appraise(tables(), Sale { ..sale(), roads: Map() }, sample)
   expect found.total.value() == no_roads.total.value() - 1000
+}
+
+// The library keeps a log's numbers to a millionth, and each is rounded at most three times.
+fn is_near(found: Amount, expected: F64) -> Bool { (F64(found) - expected).abs() < 0.000003 }
+
+fn expect_modeled_logs(job: Job, standing: Tree, logs: [Log]) {
+  var used_to = 0
+  for log in logs {
+    product = job.sale.products[log.product]
+    expected = model.log_at(job.tables, job.sale, standing, product, log.length, log.bottom.units)
+      else panic("the model's mill wouldn't take this log")
+    expect used_to <= log.bottom.units and log.top.units == expected.top
+    expect log.small_end.units == expected.small_end and is_near(log.volume, expected.volume)
+    expect is_near(log.account.gross, expected.gross)
+    expect is_near(log.account.defects, expected.defects)
+    expect is_near(log.account.felling, expected.felling)
+    expect is_near(log.account.hauling, expected.hauling)
+    expect is_near(log.account.margin, expected.margin)
+    used_to = log.top.units
+  }
+
+  // At most 20 logs fit, and each has five lines.
+  best = model.tree_value(job.tables, job.sale, standing)
+  expect (F64(logs.sum(log => log.value())) - best).abs() < 0.0003
+}
+
+test "in any job, each tree's logs are those of a plain model" (seed: u64) {
+  job = drawn.job(seed)
+  cut = cut_sample(job.tables, job.sale, job.sample)
+  var next = 0
+  for plot, trees in job.sample.plots {
+    for index, standing in trees {
+      expect cut[next].plot == plot and cut[next].number == index + 1
+      expect cut[next].species == standing.species and cut[next].dbh == standing.dbh
+      expect_modeled_logs(job, standing, cut[next].logs)
+      next += 1
+    }
+  }
+
+  expect cut.size == next
+}
+
+// A total is rounded by up to half a hundredth. Before that, each of a plot's three trees is
+// rounded by half a millionth on each of 200 acres, and a prism's pi has ten digits.
+fn expect_total(job: Job, trees: [CutTree], found: Total, amount_of: fn(CutTree) -> Amount) {
+  expected = trees.sum(each => F64(amount_of(each)) * model.stands_for(job.sample, F64(each.dbh)))
+  expect (F64(found) - expected).abs() <= 0.0053 + expected * 1e-9
+}
+
+fn expect_line(job: Job, trees: [CutTree], found: Usd, amount_of: fn(Log) -> Amount) {
+  expect_total(job, trees, Total.units(found.units), each => each.logs.sum(amount_of))
+}
+
+fn expect_modeled_species(job: Job, trees: [CutTree], found: SpeciesValue) {
+  expect_total(job, trees, found.trees, _ => 1)
+  expect_line(job, trees, found.money.gross, log => log.account.gross)
+  expect_line(job, trees, found.money.defects, log => log.account.defects)
+  expect_line(job, trees, found.money.felling, log => log.account.felling)
+  expect_line(job, trees, found.money.hauling, log => log.account.hauling)
+  expect_line(job, trees, found.money.margin, log => log.account.margin)
+
+  sold = trees.flat_map(each => each.logs.map(log => log.product))
+  expect found.volumes.map(line => line.product)
+    == job.sale.products.keys().filter(name => sold.has(name))
+  for line in found.volumes {
+    expect line.unit.name == job.sale.products[line.product].volume_table
+    expect_total(job, trees, line.volume, each => {
+      each.logs.filter(log => log.product == line.product).sum(log => log.volume)
+    })
+  }
+}
+
+// This starts from the library's logs, which the test above checks. Two cuttings can earn the same
+// with different lines, so the model's own choice wouldn't do.
+test "in any job, the trees, volumes and money are those of a plain model" (seed: u64) {
+  job = drawn.job(seed)
+  cut = cut_sample(job.tables, job.sale, job.sample)
+  found = appraise(job.tables, job.sale, job.sample)
+  expect found.species.map(each => each.name)
+    == Set.of(cut.map(each => each.species)).keys().sorted()
+
+  roads = job.sale.roads.values().sum(cost => Usd(cost))
+  before_roads = found.species.sum(each => each.money.value() + each.money.roads)
+  expect found.total.roads == roads and found.total.value() == before_roads - roads
+
+  // Rounding its lines can leave a species a cent below nothing.
+  whole = found.species.sum(each => max(each.money.value() + each.money.roads, 0))
+  for species in found.species {
+    expect_modeled_species(job, cut.filter(each => each.species == species.name), species)
+
+    value = species.money.value() + species.money.roads
+    share = if value > 0 { F64(roads) * F64(value) / F64(whole) } else { 0.0 }
+    expect (F64(species.money.roads) - share).abs() < 0.01
+  }
+}
+
+test "the drawn jobs sell logs in every unit, and have empty plots and trees with no logs" {
+  var units = Set<Text>(), with_logs = 0, without_logs = 0, empty_plots = 0
+  for seed in 0..20 {
+    job = drawn.job(u64(seed))
+    empty_plots += job.sample.plots.count((_, trees) => trees.is_empty())
+    for each in cut_sample(job.tables, job.sale, job.sample) {
+      if each.logs.is_empty() { without_logs += 1 } else { with_logs += 1 }
+      for log in each.logs { units.add(job.sale.products[log.product].volume_table) }
+    }
+  }
+
+  expect units.size == 4 and empty_plots > 0 and with_logs > without_logs > 0
 }
