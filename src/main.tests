@@ -1,5 +1,7 @@
 // These tests run the real main on a simulated machine, with the files in example/.
 import server/scenarios { CommandResult, read_file, run_command, write_file }
+import ./drawn { Job }
+import ./units { Amount, Usd }
 
 const example_tables: Str = embed "../example/tables.json"
 const example_sale: Str = embed "../example/sale.json"
@@ -53,6 +55,10 @@ table Mistake      | file: Str | before: Str            | after: Str   | reason:
   repeated_road    | "sale"    | "culvert"              | "landing"    | "appears twice"
   negative_road    | "sale"    | "950"                  | "-950"       | "must be 0 to"
   misspelled_price | "sale"    | "red oak"              | "red oka"    | "but no taper table"
+  unknown_table    | "sale"    | "bolts"                | "bolt"       | `no volume table called "bolt"`
+  unknown_length   | "sale"    | "[8]"                  | "[9]"        | "has no 9.0 ft logs"
+  no_lengths       | "sale"    | "[8]"                  | "[]"         | "must have a length"
+  finer_than_tenth | "sale"    | ": 24"                 | ": 24.05"    | "max_diameter"
   min_above_max    | "sale"    | ": 24"                 | ": 3"        | "is above max_diameter"
   widening_taper   | "tables"  | ": 79"                 | ": 99"       | "can't get wider"
   skipped_row      | "tables"  | ": 11,"                | ": 12,"      | "a row for each inch"
@@ -83,4 +89,62 @@ test "--logs lists each tree's logs, and a tree that has none" with scenarios {
       "A        2  red oak  none",
     ]
   })
+}
+
+// Writes a job's three files, and returns the words of each line that the command prints.
+fn printed_for(job: Job, arguments: Str) -> List<List<Text>> {
+  var rows = List<List<Text>>()
+  with_example(() => {
+    write_file("tables", json.encode(job.tables))
+    write_file("sale", json.encode(job.sale))
+    write_file("cruise", json.encode(job.sample))
+    ran = run_command(arguments)
+    expect ran.exit_code == 0 and ran.stderr == ""
+    rows = ran.stdout.replace(",", "").lines().map(line => line.words().map(word => Text(word)))
+  })
+
+  rows
+}
+
+test "the printed money is the library's, and adds up across and down" (seed: u64) with scenarios {
+  job = drawn.job(seed)
+  found = appraisal.appraise(job.tables, job.sale, job.sample)
+  rows = printed_for(job, "tables sale cruise").last_items(found.species.size + 1)
+  expect rows.map(row => row[0]) == found.species.map(each => each.name) + ["Total"]
+
+  cells = rows.map(row => row[1..].map(cell => Usd.read(cell) else panic("it's an amount")))
+  for at, money in found.species.map(each => each.money) + [found.total] {
+    lines = [money.gross, money.defects, money.felling, money.hauling, money.margin, money.roads]
+    expect cells[at][..6] == lines
+    expect cells[at][6] == cells[at][0] - cells[at][1..6].sum()
+  }
+
+  // If no species has any value, the total bears the roads alone.
+  has_value = found.species.any(each => each.money.value() + each.money.roads > 0)
+  for column in 0..if has_value { 7 } else { 5 } {
+    expect cells[..found.species.size].sum(row => row[column]) == cells[found.species.size][column]
+  }
+}
+
+test "--logs prints every log of every tree" (seed: u64) with scenarios {
+  job = drawn.job(seed)
+  rows = printed_for(job, "--logs tables sale cruise")
+  var next = 1
+  for each in appraisal.cut_sample(job.tables, job.sale, job.sample) {
+    start: List<Text> = [each.plot, "{each.number}", each.species]
+    if each.logs.is_empty() {
+      expect rows[next] == start + ["none"]
+      next += 1
+    }
+
+    for log in each.logs {
+      sizes: List<Text> = ["{log.bottom}", "{log.top}", "{log.length}", "{log.small_end}"]
+      expect rows[next][..8] == start + [log.product] + sizes
+      expect Amount.read(rows[next][8]) == log.volume
+      expect Amount.read(rows[next][9]) is some(value) and (value - log.value()).abs() <= 0.005
+      next += 1
+    }
+  }
+
+  expect rows.size == next
 }
