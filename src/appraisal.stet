@@ -119,6 +119,8 @@ fn cut_tree(tables: Tables, sale: Sale, tree: Tree, taper: Taper, offers: [Offer
   proof rules.volumes_agree(tables, sale, tree, stem, offers)
   best = bucking.buck(stem, offers)
   proof rules.plan_is_cutting(tables, sale, tree, stem, offers, best)
+
+  // A stem never widens, so a log that's thick enough at its top is thick enough all along.
   proof rules.cutting_is_harmless(tables, sale, tree, best)
   prove every other: List<Log> {
     if rules.is_cutting(tables, sale, tree, other) { bucking.is_plan(stem, offers, other) }

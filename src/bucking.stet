@@ -72,6 +72,8 @@ fn best_by_height(stem: Stem, offers: [Offer]) -> List<Best> {
   for at in reverse 0..stem.top.units {
     // Every height above this one is settled.
     invariant is_solved(stem, offers, best, at)
+
+    // None of them has a permitted log that's off its table.
     invariant has_volumes(stem, offers, at)
 
     best[at] = best_at(stem, offers, best, Feet.units(at))

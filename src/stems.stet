@@ -126,9 +126,5 @@ proof fn count_covered(defect: Defect, bottom: Feet, top: Feet) {
   claim tenths_covered(defect, bottom, top)
     == max(min(top, defect.to else top).units - max(bottom, defect.from).units, 0)
 
-  if bottom < top {
-    count_covered(defect, bottom, Feet.units(top.units - 1))
-    prove range_list(bottom.units, top.units)
-      == range_list(bottom.units, top.units - 1) + [top.units - 1]
-  }
+  if bottom < top { count_covered(defect, bottom, Feet.units(top.units - 1)) }
 }

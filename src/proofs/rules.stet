@@ -25,25 +25,6 @@ pub proof fn plan_is_cutting(
     market.are_offers(tables, sale, tree.species, offers)
   require bucking.is_plan(stem, offers, plan)
   claim is_cutting(tables, sale, tree, plan)
-
-  prove every log in plan { is_saleable(tables, sale, tree, log) } by {
-    if offers.first_where(offer => bucking.is_cut(stem, offer, log)) is some(offer) {
-      cut_is_saleable(tables, sale, tree, stem, offer, log)
-    }
-  }
-}
-
-proof fn cut_is_saleable(
-  tables: Tables,
-  sale: Sale,
-  tree: Tree,
-  stem: Stem,
-  offer: Offer,
-  log: Log,
-) {
-  require is_stem_of(tables, sale, tree, stem), market.is_offer(tables, sale, tree.species, offer)
-  require bucking.is_cut(stem, offer, log)
-  claim is_saleable(tables, sale, tree, log)
 }
 
 // The search leaves out no log that the sale permits.
@@ -77,8 +58,6 @@ proof fn saleable_is_offered(
     market.are_offers(tables, sale, tree.species, offers)
   require is_saleable(tables, sale, tree, log)
   claim bucking.is_offered(stem, offers, log)
-
-  prove any offer in offers { offer.product == log.product and offer.length == log.length }
 
   if offers.first_where(offer => offer.product == log.product and offer.length == log.length)
       is some(offer) {

@@ -101,6 +101,4 @@ proof fn blend_fits(wide: Int, narrow: Int, from_wide: Int, to_narrow: Int) {
     to_narrow >= 0,
     from_wide + to_narrow > 0
   claim 0 <= (wide * to_narrow + narrow * from_wide) / (from_wide + to_narrow) <= 200_000_000
-
-  blend_ends(wide, narrow, from_wide, to_narrow)
 }
