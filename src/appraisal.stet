@@ -1,5 +1,7 @@
 // The library's entry points. `cut_sample` divides the measured trees into logs, and `appraise`
 // values the stand.
+part appraisal_terms
+
 import ./bucking
 import ./cruise { Cruise, Design, Total }
 import ./logs { Account, Log }
@@ -33,7 +35,7 @@ pub fn cut_sample(tables: Tables, sale: Sale, sample: Cruise) -> List<CutTree> {
   // It's refused just when the tables lack something that the sale or a tree needs.
   claim succeeds == (market.is_covered(tables, sale) and are_on_tables(tables, sale, sample))
 
-  // Each tree comes back once, in its place, with logs from its own measurements.
+  // Each tree comes back once, in its place, with the best logs that its own measurements allow.
   claim if succeeds {
     are_cut(tables, sale, tally(sample.plots.entry_list()), result)
   }
@@ -72,39 +74,6 @@ pub fn cut_sample(tables: Tables, sale: Sale, sample: Cruise) -> List<CutTree> {
   }
 
   cut
-}
-
-pub spec data Measured { plot: Text, number: Int, tree: Tree }
-
-// Lists all the trees of these plots, in order.
-pub spec fn tally(plots: [MapEntry<Text, List<Tree>>]) -> [Measured] {
-  plots.flat_map(plot => numbered(plot.key, plot.value))
-}
-
-spec fn numbered(plot: Str, trees: [Tree]) -> List<Measured> {
-  range_list(0, trees.size).map(i => Measured { plot, number: i + 1, tree: trees[i] })
-}
-
-spec fn are_on_tables(tables: Tables, sale: Sale, sample: Cruise) -> Bool {
-  every _, trees in sample.plots {
-    every tree in trees { rules.is_on_tables(tables, sale, tree) }
-  }
-}
-
-spec fn are_cut(tables: Tables, sale: Sale, measured: [Measured], cut: [CutTree]) -> Bool {
-  cut.size == measured.size and every i in 0..cut.size { is_cut(tables, sale, measured[i], cut[i]) }
-}
-
-spec fn is_cut(tables: Tables, sale: Sale, measured: Measured, cut: CutTree) -> Bool {
-  opaque
-  tree = measured.tree
-  cut.plot == measured.plot
-    and cut.number == measured.number
-    and cut.species == tree.species
-    and cut.dbh == tree.dbh
-    and rules.is_cutting(tables, sale, tree, cut.logs)
-    and rules.is_harmless(tables, sale, tree, cut.logs)
-    and rules.is_most_valuable(tables, sale, tree, cut.logs)
 }
 
 fn cut_tree(tables: Tables, sale: Sale, tree: Tree, taper: Taper, offers: [Offer]) -> List<Log> {
@@ -176,6 +145,7 @@ pub fn appraise(tables: Tables, sale: Sale, sample: Cruise) -> Appraisal {
       }
   }
 
+  // Each share follows its species' value.
   claim if succeeds {
     statements.are_fair_shares(result.species.map(each => each.money), road_costs)
   }
@@ -205,79 +175,6 @@ pub fn appraise(tables: Tables, sale: Sale, sample: Cruise) -> Appraisal {
 
   prove are_names(cut, names)
   Appraisal { species, total: statements.total_of(money, roads) }
-}
-
-spec fn are_names(cut: [CutTree], names: [Text]) -> Bool {
-  (every tree in cut { names.has(tree.species) })
-    and (every name in names { cut.any(tree => tree.species == name) })
-    and every i in 1..names.size { names[i - 1] < names[i] }
-}
-
-spec fn is_average(
-  tables: Tables,
-  sale: Sale,
-  sample: Cruise,
-  trees: [CutTree],
-  species: SpeciesValue,
-) -> Bool {
-  species.trees.units == average(sample, trees, _ => 1_000_000)
-    and is_average_money(sample, trees, species.money)
-    and are_average_volumes(tables, sale, sample, trees, species.volumes)
-}
-
-spec fn is_average_money(sample: Cruise, trees: [CutTree], money: Statement) -> Bool {
-  money.gross.units == average(sample, trees, tree => tree.logs.sum(log => log.account.gross.units))
-    and money.defects.units
-      == average(sample, trees, tree => tree.logs.sum(log => log.account.defects.units))
-    and money.felling.units
-      == average(sample, trees, tree => tree.logs.sum(log => log.account.felling.units))
-    and money.hauling.units
-      == average(sample, trees, tree => tree.logs.sum(log => log.account.hauling.units))
-    and money.margin.units
-      == average(sample, trees, tree => tree.logs.sum(log => log.account.margin.units))
-}
-
-// Says that there's a line for each product that the trees have a log of, in the sale's order.
-spec fn are_average_volumes(
-  tables: Tables,
-  sale: Sale,
-  sample: Cruise,
-  trees: [CutTree],
-  lines: [ProductVolume],
-) -> Bool {
-  lines.map(line => line.product) == sale.products.keys().filter(name => has_log_of(trees, name))
-    and every line in lines { is_average_volume(tables, sale, sample, trees, line) }
-}
-
-spec fn has_log_of(trees: [CutTree], product: Str) -> Bool {
-  any tree in trees {
-    any log in tree.logs { log.product == product }
-  }
-}
-
-spec fn is_average_volume(
-  tables: Tables,
-  sale: Sale,
-  sample: Cruise,
-  trees: [CutTree],
-  line: ProductVolume,
-) -> Bool {
-  product = sale.products.get(line.product) else return false
-  table = tables.volumes.get(product.volume_table) else return false
-  line.unit == table.unit
-    and line.volume.units == average(sample, trees, tree => volume_in(tree, line.product))
-}
-
-spec fn volume_in(tree: CutTree, product: Str) -> Int {
-  tree.logs.sum(log => if log.product == product { log.volume.units } else { 0 })
-}
-
-// Takes each tree's amount in millionths, and returns the stand's in hundredths.
-spec fn average(sample: Cruise, trees: [CutTree], amount_of: fn(CutTree) -> Int) -> Int {
-  cruise.over_the_stand(
-    sample,
-    trees.sum(tree => cruise.on_an_acre(sample.design, amount_of(tree), tree.dbh)),
-  )
 }
 
 fn names_in(by_species: Map<Text, List<CutTree>>) -> List<Text> {
