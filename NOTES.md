@@ -32,8 +32,11 @@
 - Felling and hauling are charged on a log's whole volume, sound or not.
 - A species that's measured or priced must have a taper table, and names must match exactly. One
   with no price is listed with no value.
+- A log's volume and money are kept to a millionth. Its price and costs are rounded down to that.
 - Each of a species' lines of money is rounded to the cent after scaling up, with halves going up.
 - A stand or a species that can't pay for its roads has a negative value.
-- Species are listed in order of name. A cruise with no plots is refused.
+- Species are listed in order of name, and their products in the sale's order. A product that a
+  species has no log of is left out.
+- A cruise with no plots is refused.
 - A tree is 4.5 to 400 ft tall with a DBH of 1 to 500 in, and a log is at least 1 ft long. Other
   numbers have ranges as generous, which a refusal states. A total too large to hold is refused.

@@ -62,23 +62,47 @@ The modules in src/, apart from main, do no input or output. Build a `Tables`, a
 
 ## What's proved
 
-Whenever a stem is divided into logs:
-- The logs never overlap, and lie between the stump and the usable height.
-- Each meets its product's minimum diameter at its small end, by the taper table.
-- No other set of permitted logs, starting at any tenths of a foot, would earn the owner more. What
-  one log earns, and whether its defects rule it out, are only tested.
+The proofs start at the `Tables`, `Sale` and `Cruise` that a caller passes, and stop at what
+`cut_sample` and `appraise` return. Their terms are in src/rules.stet and src/appraisal_terms.stet.
 
-Whenever a stand is appraised:
-- The total bears each road cost exactly once. The species' shares add up to that same sum, unless
-  no species has any value, and then they bear none.
+Of `cut_sample`, whose logs `appraise` and `--logs` both use:
+- Each measured tree comes back once, in the cruise's order.
+- Its logs never overlap, and lie between the sale's stump height and the tree's usable height.
+- Each log meets its product's minimum diameter all along it, by the tree's own measurements and
+  its species' taper table. It meets the product's lengths, trim, maximum diameter and grade too, has
+  no culled wood, and goes to a mill that buys the species.
+- A log's sound volume and its five lines of money follow from its volume table, its defects and the
+  sale's prices, costs and margin, to a millionth.
+- No other set of permitted logs, starting at any tenths of a foot, would earn the owner more, and
+  every log earns something.
+- It refuses a job just when the tables lack a taper, a length or a volume that the sale names or a
+  tree needs.
+
+Of `appraise`, whenever it gives an answer:
+- Each species that was measured is listed once, in order of name.
+- A species' trees, its volume of each product and each of its lines before roads are the average
+  per acre of all the plots, with trees or without, times the stand's acres.
+- The total bears each road cost exactly once. The species' shares add up to that same sum, and each
+  is within a cent of its part by value. If no species has any value, they bear none, and only the
+  total shows the roads.
 - Each other line of the total is the sum of the species' lines, to the cent.
-- Scaling up divides by the number of all the plots, with trees or without. Adding up the trees
-  that go into that average is only tested.
+
+The proofs don't cover a call that panics, as on an overflow, or that runs out of memory.
 
 ## What's only tested
 
-Finding a species' taper table and products, volumes, defects, prices and costs, what a tree stands
-for on an acre, how large each species' share of the roads is, reading the files and printing the
-reports. Each species' value is compared with an independent model on generated cruises, and a
-script appraises 10,000 trees, which takes about a second. The input's ranges and the order of its
-tables are checked at run time.
+- Which of two equally valuable cuttings is chosen, and which species gets an odd cent of the roads.
+- That `appraise` calls a total too large only when it is, and that the largest inputs don't overflow.
+- The prism's constant, 576 / pi, which the claim repeats.
+- Reading the files, what a refusal says, and printing the reports, including that the printed
+  money adds up across and down.
+
+Logs, tree counts, volumes and every line of money are also compared with an independent model, on
+generated tapers, volume tables, sales and cruises. They haven't been compared with a real
+appraisal. A script appraises 10,000 trees, which takes about a second.
+
+## What's checked at run time
+
+The input's ranges, that its tables are in order and a taper never widens, and that a tree's usable
+height and defects are within its height. These are checked as each value is read or built, and the
+proofs rely on them.
