@@ -99,6 +99,15 @@ test "a plot with no trees counts in the average, and so does one that lacks a s
   expect appraise(tables(), long_logs(), sparse).total.gross == 3025
 }
 
+test "a tally of every tree in the stand comes to just those trees" {
+  // Each has one bolt of 0.17 cords, which is $17 at the mill.
+  pines = List.filled(10_000, Tree { ..tree("pine"), usable_height: 9 })
+  sample = Cruise { ..cruise_of([pines]), acres: 300, design: :fixed_acres(300) }
+  found = appraise(tables(), sale(), sample).species[0]
+  expect found.trees == 10_000 and found.volumes[0].volume == 1700
+  expect found.money.gross == 170_000 and found.money.felling == 68_000
+}
+
 test "a stand with nothing to sell is worth less than nothing, by the cost of the roads" {
   bare = appraise(tables(), sale(), cruise_of([[], []]))
   expect bare.species.is_empty() and bare.total.value() == -1000
@@ -140,6 +149,10 @@ test "the most valuable tree that the limits allow is appraised" {
   giant = Tree { species: "oak", dbh: 500, height: 400 }
   sample = Cruise { ..cruise_of([[giant]]), design: :fixed_acres(10) }
   expect appraise(largest, terms, sample).total.gross == 4_000_000_000_000
+
+  // Three plots with one each have the same average, however much they add up to.
+  thrice = Cruise { ..cruise_of([[giant], [giant], [giant]]), acres: 1, design: :fixed_acres(1) }
+  expect appraise(largest, terms, thrice).total.gross == 4_000_000_000_000
 }
 
 // The rest compares the library with the plain model in model.tests.
