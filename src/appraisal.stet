@@ -191,6 +191,18 @@ fn estimate(sample: Cruise, trees: [CutTree], amount_of: fn(CutTree) -> Amount) 
     result.units == average(sample, trees, tree => amount_of(tree).units)
   }
 
+  // On fixed plots, no number of trees or acres moves a total by more than half a hundredth from
+  // the measured amount times the stand's area over the plots'. Only one that can't be held fails.
+  spec exact = trees.sum(tree => amount_of(tree).units) * sample.acres.units
+  claim if sample.design is :fixed_acres(size) {
+    divisor = sample.plots.size * size.units * 100
+    if succeeds {
+      -divisor <= 2 * (result.units * divisor - exact) <= divisor
+    } else {
+      exact < 0 or exact > Int.max_value() * divisor
+    }
+  }
+
   var sum = Amount(0)
   for tree in trees {
     sum = add(sum, sample.design.per_acre(amount_of(tree), tree.dbh))

@@ -259,11 +259,10 @@ test "in any job, each tree's logs are those of a plain model" (seed: u64) {
   expect cut.size == next
 }
 
-// A total is rounded by up to half a hundredth. Before that, each of a plot's three trees is
-// rounded by half a millionth on each of 200 acres, and a prism's pi has ten digits.
+// A total is rounded by up to half a hundredth, and a prism's pi has ten digits.
 fn expect_total(job: Job, trees: [CutTree], found: Total, amount_of: fn(CutTree) -> Amount) {
   expected = trees.sum(each => F64(amount_of(each)) * model.stands_for(job.sample, F64(each.dbh)))
-  expect (F64(found) - expected).abs() <= 0.0053 + expected * 1e-9
+  expect (F64(found) - expected).abs() <= 0.005 + expected * 1e-9
 }
 
 fn expect_line(job: Job, trees: [CutTree], found: Usd, amount_of: fn(Log) -> Amount) {
@@ -310,6 +309,19 @@ test "in any job, the trees, volumes and money are those of a plain model" (seed
     value = species.money.value() + species.money.roads
     share = if value > 0 { F64(roads) * F64(value) / F64(whole) } else { 0.0 }
     expect (F64(species.money.roads) - share).abs() < 0.01
+  }
+}
+
+test "a stand and plots of any size scale up as a plain model says" (
+  seed: u64,
+  acres: cruise.Acres,
+  design: Design,
+) {
+  var job = drawn.job(seed)
+  job.sample = Cruise { ..job.sample, acres, design }
+  cut = cut_sample(job.tables, job.sale, job.sample)
+  for species in appraise(job.tables, job.sale, job.sample).species {
+    expect_modeled_species(job, cut.filter(each => each.species == species.name), species)
   }
 }
 
