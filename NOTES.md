@@ -33,7 +33,9 @@
 - A species that's measured or priced must have a taper table, and names must match exactly. One
   with no price is listed with no value.
 - A log's volume and money are kept to a millionth. Its price and costs are rounded down to that.
-- Each of a species' lines of money is rounded to the cent after scaling up, with halves going up.
+- A species' trees, volumes and lines of money are each rounded to a hundredth after scaling up,
+  with halves going up. Before that, only a prism's amounts per acre are rounded, to 13 places. The
+  report rounds the trees again, to a whole number.
 - A stand or a species that can't pay for its roads has a negative value.
 - Species are listed in order of name, and their products in the sale's order. A product that a
   species has no log of is left out.

@@ -2,12 +2,13 @@
 // values the stand.
 part appraisal_terms
 
+import big
 import ./bucking
 import ./cruise { Cruise, Design, Total }
 import ./logs { Account, Log }
 import ./market { Offer, Sale, Tables }
 import ./rules
-import ./statements { Statement, add, adds_up, before_roads }
+import ./statements { Statement, adds_up, before_roads }
 import ./stems { Stem, Tree }
 import ./taper { Taper }
 import ./units { Amount, Dbh, Usd }
@@ -203,9 +204,13 @@ fn estimate(sample: Cruise, trees: [CutTree], amount_of: fn(CutTree) -> Amount) 
     }
   }
 
-  var sum = Amount(0)
+  var sum = big.Integer.from_int(0)
   for tree in trees {
-    sum = add(sum, sample.design.per_acre(amount_of(tree), tree.dbh))
+    sum = sum.add(sample.design.weigh(amount_of(tree), tree.dbh))
+  }
+
+  prove if sample.design is :fixed_acres(_) {
+    sum.value() == trees.sum(tree => amount_of(tree).units)
   }
 
   sample.scale_up(sum)

@@ -104,6 +104,6 @@ spec fn volume_in(tree: CutTree, product: Str) -> Int {
 spec fn average(sample: Cruise, trees: [CutTree], amount_of: fn(CutTree) -> Int) -> Int {
   cruise.over_the_stand(
     sample,
-    trees.sum(tree => cruise.on_an_acre(sample.design, amount_of(tree), tree.dbh)),
+    trees.sum(tree => cruise.weighted(sample.design, amount_of(tree), tree.dbh)),
   )
 }

@@ -1,4 +1,5 @@
 // The sample plots, and how they scale up to the whole stand.
+import big { Integer }
 import json { Json }
 import ./stems { Tree }
 import ./units { Amount, Dbh }
@@ -33,60 +34,73 @@ TooLarge is Shown {
 // in ten-millionths.
 const inches_squared_per_square_foot = 1_833_464_944
 
-// Returns what one tree's `amount` stands for on each acre, judging by its own plot alone.
-pub fn Design.per_acre(self, amount: Amount, dbh: Dbh) -> Amount fails TooLarge {
-  claim if succeeds { result.units == on_an_acre(self, amount.units, dbh) }
+// Returns what one tree's `amount` adds to the sum that `scale_up` takes. On a fixed plot, that's
+// the amount itself. For a prism it's the amount per acre, with seven more places.
+pub fn Design.weigh(self, amount: Amount, dbh: Dbh) -> Integer {
+  claim result.value() == weighted(self, amount.units, dbh)
 
+  millionths = Integer.from_int(amount.units)
   match self {
-    :fixed_acres(size) => scale(amount, PlotAcres(1).units, size.units)
+    :fixed_acres(_) => millionths
     // The factor's two places cancel the two of the squared DBH.
-    :prism(factor) => scale(
-      amount,
-      factor.units * inches_squared_per_square_foot,
-      dbh.units * dbh.units * 10_000_000,
+    :prism(factor) => divide(
+      millionths.mul_int(factor.units * inches_squared_per_square_foot),
+      Integer.from_int(dbh.units * dbh.units),
     )
   }
 }
 
-fn scale(amount: Amount, numerator: Int, denominator: Int) -> Amount fails TooLarge {
-  require denominator > 0
-  claim if succeeds {
-    result.units == nearest(amount.units * numerator, denominator)
-  }
-
-  amount.mul_div(numerator, denominator, :half_up) else fail TooLarge {}
-}
-
-// Takes the sum of every plot's amount per acre, and returns the average plot's over all the acres.
-pub fn Cruise.scale_up(self, sum_per_acre: Amount) -> Total fails TooLarge {
+// Takes the sum of what the trees of all the plots weigh, and returns the whole stand's total. The
+// sum is divided only here, since the acres would multiply anything that was rounded off before.
+pub fn Cruise.scale_up(self, sum: Integer) -> Total fails TooLarge {
   // The sum is divided among all the plots, with trees or without, and rounded to the nearest
   // hundredth.
-  spec divisor = @plots.size * 1_000_000
-  spec exact = sum_per_acre.units * @acres.units
+  spec divisor = @plots.size * per_plot(@design)
+  spec exact = sum.value() * @acres.units
   claim if succeeds { -divisor <= 2 * (result.units * divisor - exact) <= divisor }
-  claim if succeeds { result.units == over_the_stand(self, sum_per_acre.units) }
+  claim if succeeds { result.units == over_the_stand(self, sum.value()) }
   claim if 0 <= exact <= Int.max_value() * divisor { succeeds }
 
-  // Millionths times hundredths have six places more than a Total.
-  hundredths = sum_per_acre.units.mul_div(@acres.units, @plots.size * 1_000_000, :half_up)
-  Total.units(hundredths else fail TooLarge {})
+  // This takes a plot's sum to whole units per acre, so the acres' two places are the Total's.
+  plot = match @design {
+    :fixed_acres(size) => size.units * 100
+    :prism(_) => 10_000_000_000_000
+  }
+
+  hundredths = divide(sum.mul_int(@acres.units), Integer.from_int(plot).mul_int(@plots.size))
+  Total.units(hundredths.to_int() else fail TooLarge {})
 }
 
-// What a tree's amount stands for on an acre, in millionths. A fixed plot's tree is divided by the
-// plot's size. A prism's is multiplied by the factor, over its basal area of pi * DBH² / 576.
-pub spec fn on_an_acre(design: Design, millionths: Int, dbh: Dbh) -> Int {
+fn divide(dividend: Integer, divisor: Integer) -> Integer {
+  require divisor.sign() > 0
+  claim result.value() == nearest(dividend.value(), divisor.value())
+
+  dividend.div_rounded(divisor, :half_up) else panic("the divisor isn't zero")
+}
+
+// A fixed plot's trees all count alike. A prism's tree is multiplied by the factor, over its basal
+// area of pi * DBH² / 576, which gives its amount per acre to 13 places.
+pub spec fn weighted(design: Design, millionths: Int, dbh: Dbh) -> Int {
   opaque
   match design {
-    :fixed_acres(size) => nearest(millionths * 10_000, size.units)
-    :prism(factor) =>
-      nearest(millionths * (factor.units * 1_833_464_944), dbh.units * dbh.units * 10_000_000)
+    :fixed_acres(_) => millionths
+    :prism(factor) => nearest(millionths * (factor.units * 1_833_464_944), dbh.units * dbh.units)
   }
 }
 
-// The average of all the plots, with trees or without, times the stand's acres, in hundredths.
-pub spec fn over_the_stand(sample: Cruise, sum_per_acre: Int) -> Int {
+// The average per acre of all the plots, with trees or without, times the stand's acres, in
+// hundredths.
+pub spec fn over_the_stand(sample: Cruise, sum: Int) -> Int {
   opaque
-  nearest(sum_per_acre * sample.acres.units, sample.plots.size * 1_000_000)
+  nearest(sum * sample.acres.units, sample.plots.size * per_plot(sample.design))
+}
+
+// What a plot's sum is divided by, to give whole dollars, volume or trees per acre.
+spec fn per_plot(design: Design) -> Int {
+  match design {
+    :fixed_acres(size) => size.units * 100
+    :prism(_) => 10_000_000_000_000
+  }
 }
 
 // Divides, with a half going away from zero.

@@ -54,7 +54,7 @@ pub spec fn adds_up(species: [Statement], total: Statement) -> Bool {
     and total.margin.units == species.sum(each => each.margin.units)
 }
 
-pub fn add<D: Decimal>(a: D, b: D) -> D fails TooLarge { a.checked_add(b) else fail TooLarge {} }
+fn add<D: Decimal>(a: D, b: D) -> D fails TooLarge { a.checked_add(b) else fail TooLarge {} }
 
 // Shares the roads among the species, by their value before roads. If none has any value, none gets
 // a share.
