@@ -91,6 +91,19 @@ test "--logs lists each tree's logs, and a tree that has none" with scenarios {
   })
 }
 
+test "the money adds down when no species can bear the roads" with scenarios {
+  with_example(() => {
+    small = `{"species": "red oak", "dbh": 3, "height": 30}`
+    write_file("saplings", `{"acres": 1, "design": {"prism": 10}, "plots": {"A": [` + small + `]}}`)
+    expect run_command("tables sale saplings").stdout.lines().last_items(4) == [
+      "Dollars         At the mill  Defects  Felling  Hauling  Margin     Roads  Standing value",
+      "red oak                0.00     0.00     0.00     0.00    0.00      0.00            0.00",
+      "Unshared roads         0.00     0.00     0.00     0.00    0.00  2,750.00       -2,750.00",
+      "Total                  0.00     0.00     0.00     0.00    0.00  2,750.00       -2,750.00",
+    ]
+  })
+}
+
 // Writes a job's three files, and returns the words of each line that the command prints.
 fn printed_for(job: Job, arguments: Str) -> List<List<Text>> {
   var rows = List<List<Text>>()
