@@ -1,6 +1,7 @@
 // These tests run the real main on a simulated machine, with the files in example/.
 import server/scenarios { CommandResult, read_file, run_command, write_file }
 import ./drawn { Job }
+import ./statements { Statement }
 import ./units { Amount, Usd }
 
 const example_tables: Str = embed "../example/tables.json"
@@ -119,24 +120,37 @@ fn printed_for(job: Job, arguments: Str) -> List<List<Text>> {
   rows
 }
 
-test "the printed money is the library's, and adds up across and down" (seed: u64) with scenarios {
-  job = drawn.job(seed)
+test "the printed money is the library's, and adds up across and down" (
+  seed: u64,
+  is_worthless: Bool,
+) with scenarios {
+  var job = drawn.job(seed)
+  if is_worthless { job.sale.margin = 100 }
   found = appraisal.appraise(job.tables, job.sale, job.sample)
-  rows = printed_for(job, "tables sale cruise").last_items(found.species.size + 1)
-  expect rows.map(row => row[0]) == found.species.map(each => each.name) + ["Total"]
+  printed = printed_for(job, "tables sale cruise")
+  heading = printed.find_where(row => row.first() == "Dollars") else panic("it's always printed")
+  rows = printed[heading + 1..]
+  cells = rows.map(row => row.last_items(7).map(cell => Usd.read(cell) else panic("it's money")))
+  last = rows.size - 1
 
-  cells = rows.map(row => row[1..].map(cell => Usd.read(cell) else panic("it's an amount")))
-  for at, money in found.species.map(each => each.money) + [found.total] {
-    lines = [money.gross, money.defects, money.felling, money.hauling, money.margin, money.roads]
-    expect cells[at][..6] == lines
-    expect cells[at][6] == cells[at][0] - cells[at][1..6].sum()
+  for at, species in found.species {
+    expect rows[at][0] == species.name and cells[at][..6] == lines_of(species.money)
   }
 
-  // If no species has any value, the total bears the roads alone.
-  has_value = found.species.any(each => each.money.value() + each.money.roads > 0)
-  for column in 0..if has_value { 7 } else { 5 } {
-    expect cells[..found.species.size].sum(row => row[column]) == cells[found.species.size][column]
+  expect rows[last][0] == "Total" and cells[last][..6] == lines_of(found.total)
+
+  for row in cells { expect row[6] == row[0] - row[1..6].sum() }
+  for column in 0..7 {
+    expect cells[..last].sum(row => row[column]) == cells[last][column]
   }
+
+  // Only roads that no species bears get a row of their own.
+  is_shared = found.species.sum(each => each.money.roads) == found.total.roads
+  expect last == found.species.size + if is_shared { 0 } else { 1 }
+}
+
+fn lines_of(money: Statement) -> List<Usd> {
+  [money.gross, money.defects, money.felling, money.hauling, money.margin, money.roads]
 }
 
 test "--logs prints every log of every tree" (seed: u64) with scenarios {
