@@ -6,7 +6,8 @@
 - **What is the buyer's margin a share of?** It's taken as a percentage of what the mills pay after
   defects. Some appraisers take it from the costs, or from what's left after them.
 - **Which species bears the roads?** They're shared in proportion to each species' value before
-  roads. If no species has any value, none bears them, but they still come off the total.
+  roads. If no species has any value, none bears them. They still come off the total, and the
+  report gives them a row of their own.
 - **Which units?** The spec names none. They're inches, feet, acres, miles and dollars.
 
 ## Rules that must always hold

@@ -30,6 +30,13 @@ fn money_table(found: Appraisal) -> Text {
     ],
   ]
   for species in found.species { rows.push(money_row(species.name, species.money)) }
+
+  // If no species has any value, none bears the roads.
+  unshared = found.total.roads - found.species.sum(species => species.money.roads)
+  if unshared != 0 {
+    rows.push(money_row("Unshared roads", Statement { roads: unshared }))
+  }
+
   rows.push(money_row("Total", found.total))
   unicode.format_table(rows, [Align.left] + List.filled(7, Align.right))
 }
