@@ -1,0 +1,33 @@
+#!/bin/sh
+# Adds the library to a new project, as its users would, and appraises the example there.
+set -e
+
+project=$(cd "$(dirname "$0")/.." && pwd)
+work=$(mktemp -d)
+trap 'rm -rf "$work"' EXIT
+cd "$work"
+
+stet new user tool empty
+cd user
+stet add "$project" woodlot/timber
+cp "$project"/example/*.json src/
+cat > src/main.stet <<'STET'
+import json
+import woodlot/timber { Cruise, Sale, Tables }
+
+const tables: Str = embed "tables.json"
+const sale: Str = embed "sale.json"
+const plots: Str = embed "cruise.json"
+
+fn main() {
+  found = timber.appraise(
+    json.decode_strict<Tables>(tables),
+    json.decode_strict<Sale>(sale),
+    json.decode_strict<Cruise>(plots),
+  )
+  for species in found.species { Console.print("{species.name}: {species.money.value()}") }
+}
+STET
+
+stet run src/main.stet > out
+printf 'red oak: 21029.06\nsugar maple: 28274.60\nwhite pine: 6108.92\n' | diff - out
