@@ -6,9 +6,9 @@ defects, felling, hauling, roads and the buyer's margin, it reports the timber's
 
 ## Running it
 
-    stet build
-    tmp/main example/tables.json example/sale.json example/cruise.json
-    tmp/main --logs example/tables.json example/sale.json example/cruise.json
+    stet build src/timber/main.stet -o tmp/timber
+    tmp/timber example/tables.json example/sale.json example/cruise.json
+    tmp/timber --logs example/tables.json example/sale.json example/cruise.json
 
 The first run prints [example/report.txt](example/report.txt), and the second lists each measured
 tree's logs. The example's tapers and prices are made up. The command exits with 1 for a mistake in
@@ -43,16 +43,15 @@ optional. An unknown or repeated name is refused.
 
 ## As a library
 
-The modules in src/, apart from main, do no input or output. Build a `Tables`, a `Sale` and a
+Add it to a project with `stet add DIR woodlot/timber`, where DIR is this folder. It does no input or
+output, and [timber.stet](timber.stet) lists all that it offers. Build a `Tables`, a `Sale` and a
 `Cruise`, or read them from JSON, and call `appraise`. `cut_sample` returns the logs themselves.
 
     import json
-    import ./appraisal
-    import ./cruise { Cruise }
-    import ./market { Sale, Tables }
+    import woodlot/timber { Cruise, Sale, Tables }
 
     fn print_values(tables: Str, sale: Str, plots: Str) {
-      found = appraisal.appraise(
+      found = timber.appraise(
         json.decode_strict<Tables>(tables),
         json.decode_strict<Sale>(sale),
         json.decode_strict<Cruise>(plots),

@@ -36,7 +36,7 @@ const inches_squared_per_square_foot = 1_833_464_944
 
 // Returns what one tree's `amount` adds to the sum that `scale_up` takes. On a fixed plot, that's
 // the amount itself. For a prism it's the amount per acre, with seven more places.
-pub fn Design.weigh(self, amount: Amount, dbh: Dbh) -> Integer {
+internal fn Design.weigh(self, amount: Amount, dbh: Dbh) -> Integer {
   claim result.value() == weighted(self, amount.units, dbh)
 
   millionths = Integer.from_int(amount.units)
@@ -52,7 +52,7 @@ pub fn Design.weigh(self, amount: Amount, dbh: Dbh) -> Integer {
 
 // Takes the sum of what the trees of all the plots weigh, and returns the whole stand's total. The
 // sum is divided only here, since the acres would multiply anything that was rounded off before.
-pub fn Cruise.scale_up(self, sum: Integer) -> Total fails TooLarge {
+internal fn Cruise.scale_up(self, sum: Integer) -> Total fails TooLarge {
   // The sum is divided among all the plots, with trees or without, and rounded to the nearest
   // hundredth.
   spec divisor = @plots.size * per_plot(@design)

@@ -79,7 +79,7 @@ Mismatch is Shown {
 
 // Fails unless the tables have all that the sale names. A price for an unknown species is refused
 // too, since a misspelled one would leave the real species with no buyer.
-pub fn Sale.check(self, tables: Tables) {
+internal fn Sale.check(self, tables: Tables) {
   claim succeeds == is_covered(tables, self)
 
   for name, product in @products { product.check(tables, name) }
@@ -108,7 +108,7 @@ spec fn has_length(tables: Tables, product: Product, length: LogLength) -> Bool 
 }
 
 // Returns every offer for a species, in the order of the products and of their lengths.
-pub fn Sale.offers(self, tables: Tables, species: Str) -> List<Offer> {
+internal fn Sale.offers(self, tables: Tables, species: Str) -> List<Offer> {
   claim if succeeds { are_offers(tables, self, species, result) }
   claim if is_covered(tables, self) { succeeds }
 

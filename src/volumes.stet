@@ -26,7 +26,7 @@ pub data VolumeTable { unit: Unit, lengths: List<LogLength>, rows: List<Row> }
 // The part of a table that's for one length.
 pub type Column { smallest: WholeInches, volumes: List<Volume> }
 
-pub fn VolumeTable.column(self, length: LogLength) -> Column? {
+internal fn VolumeTable.column(self, length: LogLength) -> Column? {
   claim (result is not none) == @lengths.has(length)
   claim if result is some(column) { is_column(self, length, column) }
 

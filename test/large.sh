@@ -3,8 +3,9 @@
 # averages, and with them the whole report, have to come out the same.
 set -e
 
-example=$(dirname "$0")/../example
-python3 - "$example/cruise.json" > cruise.json <<'PYTHON'
+work=$(mktemp -d)
+trap 'rm -rf "$work"' EXIT
+python3 - example/cruise.json > "$work/cruise.json" <<'PYTHON'
 import json, sys
 
 cruise = json.load(open(sys.argv[1]))
@@ -14,5 +15,5 @@ cruise["plots"] = {
 json.dump(cruise, sys.stdout)
 PYTHON
 
-"$PROGRAM" "$example/tables.json" "$example/sale.json" cruise.json > out
-diff "$example/report.txt" out
+"$PROGRAM" example/tables.json example/sale.json "$work/cruise.json" > "$work/out"
+diff example/report.txt "$work/out"

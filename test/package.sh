@@ -2,7 +2,7 @@
 # Adds the library to a new project, as its users would, and appraises the example there.
 set -e
 
-project=$(cd "$(dirname "$0")/.." && pwd)
+project=$PWD
 work=$(mktemp -d)
 trap 'rm -rf "$work"' EXIT
 cd "$work"

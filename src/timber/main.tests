@@ -1,13 +1,12 @@
 // These tests run the real main on a simulated machine, with the files in example/.
+import timber { Amount, Statement, Usd }
 import server/scenarios { CommandResult, read_file, run_command, write_file }
-import ./drawn { Job }
-import ./statements { Statement }
-import ./units { Amount, Usd }
+import ../drawn { Job }
 
-const example_tables: Str = embed "../example/tables.json"
-const example_sale: Str = embed "../example/sale.json"
-const example_cruise: Str = embed "../example/cruise.json"
-const example_report: Str = embed "../example/report.txt"
+const example_tables: Str = embed "../../example/tables.json"
+const example_sale: Str = embed "../../example/sale.json"
+const example_cruise: Str = embed "../../example/cruise.json"
+const example_report: Str = embed "../../example/report.txt"
 
 fn with_example(scene: fn()) {
   scenarios.run(
@@ -126,7 +125,7 @@ test "the printed money is the library's, and adds up across and down" (
 ) with scenarios {
   var job = drawn.job(seed)
   if is_worthless { job.sale.margin = 100 }
-  found = appraisal.appraise(job.tables, job.sale, job.sample)
+  found = timber.appraise(job.tables, job.sale, job.sample)
   printed = printed_for(job, "tables sale cruise")
   heading = printed.find_where(row => row.first() == "Dollars") else panic("it's always printed")
   rows = printed[heading + 1..]
@@ -157,7 +156,7 @@ test "--logs prints every log of every tree" (seed: u64) with scenarios {
   job = drawn.job(seed)
   rows = printed_for(job, "--logs tables sale cruise")
   var next = 1
-  for each in appraisal.cut_sample(job.tables, job.sale, job.sample) {
+  for each in timber.cut_sample(job.tables, job.sale, job.sample) {
     start: List<Text> = [each.plot, "{each.number}", each.species]
     if each.logs.is_empty() {
       expect rows[next] == start + ["none"]

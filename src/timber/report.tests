@@ -1,4 +1,4 @@
-import ./appraisal { ProductVolume, SpeciesValue }
+import timber { ProductVolume, SpeciesValue }
 
 test "the report has a line for each product, and one of money for each species" {
   money = Statement {

@@ -3,9 +3,7 @@ import cli
 import io
 import json { Json }
 import system
-import ./appraisal
-import ./cruise { Cruise }
-import ./market { Sale, Tables }
+import timber { Cruise, Sale, Tables }
 import ./report
 
 // Values standing timber from sample plots.
@@ -30,10 +28,10 @@ fn load<T: Json + Owned>(file: cli.File) -> T {
 
 fn report_on(tables: Tables, sale: Sale, sample: Cruise, lists_logs: Bool) -> Text {
   if lists_logs {
-    return report.of_logs(appraisal.cut_sample(tables, sale, sample))
+    return report.of_logs(timber.cut_sample(tables, sale, sample))
   }
 
-  report.of_appraisal(appraisal.appraise(tables, sale, sample))
+  report.of_appraisal(timber.appraise(tables, sale, sample))
 }
 
 fn run(options: Options) {

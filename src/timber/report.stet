@@ -1,9 +1,6 @@
 // Lays out the library's answers as plain-text tables.
+import timber { Appraisal, CutTree, Log, Statement, Usd }
 import unicode { Align }
-import ./appraisal { Appraisal, CutTree }
-import ./logs { Log }
-import ./statements { Statement }
-import ./units { Usd }
 
 // Returns a table of the stand's trees and volumes, and then one of its money.
 pub fn of_appraisal(found: Appraisal) -> Text { "{volume_table(found)}\n{money_table(found)}" }
