@@ -188,9 +188,9 @@ fn names_in(by_species: Map<Text, List<CutTree>>) -> List<Text> {
 
 // Scales something that each of these trees has up to the whole stand.
 fn estimate(sample: Cruise, trees: [CutTree], amount_of: fn(CutTree) -> Amount) -> Total {
-  claim if succeeds {
-    result.units == average(sample, trees, tree => amount_of(tree).units)
-  }
+  spec total = average(sample, trees, tree => amount_of(tree).units)
+  claim if succeeds { result.units == total }
+  claim succeeds == (Int.min_value() <= total <= Int.max_value())
 
   // On fixed plots, no number of trees or acres moves a total by more than half a hundredth from
   // the measured amount times the stand's area over the plots'. Only one that can't be held fails.

@@ -153,6 +153,11 @@ test "the most valuable tree that the limits allow is appraised" {
   // Three plots with one each have the same average, however much they add up to.
   thrice = Cruise { ..cruise_of([[giant], [giant], [giant]]), acres: 1, design: :fixed_acres(1) }
   expect appraise(largest, terms, thrice).total.gross == 4_000_000_000_000
+
+  // The most that can be held is $92,233,720,368,547,758.07.
+  expect appraise(largest, terms, Cruise { ..thrice, acres: 23_058.43 }).total.gross
+    == 92_233_720_000_000_000
+  expect appraise(largest, terms, Cruise { ..thrice, acres: 23_058.44 }) fails cruise.TooLarge {}
 }
 
 // The rest compares the library with the plain model in model.tests.

@@ -60,6 +60,7 @@ internal fn Cruise.scale_up(self, sum: Integer) -> Total fails TooLarge {
   claim if succeeds { -divisor <= 2 * (result.units * divisor - exact) <= divisor }
   claim if succeeds { result.units == over_the_stand(self, sum.value()) }
   claim if 0 <= exact <= Int.max_value() * divisor { succeeds }
+  claim succeeds == (Int.min_value() <= over_the_stand(self, sum.value()) <= Int.max_value())
 
   // This takes a plot's sum to whole units per acre, so the acres' two places are the Total's.
   plot = match @design {

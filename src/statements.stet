@@ -30,6 +30,7 @@ pub spec fn before_roads(statement: Statement) -> Int {
 // Adds up the species, and charges the roads in full, whatever shares the species have.
 pub fn total_of(species: [Statement], roads: Usd) -> Statement fails TooLarge {
   claim if succeeds { result.roads == roads and adds_up(species, result) }
+  claim if can_add_up(species) { succeeds }
 
   var total = Statement { roads }
   for each in species {
@@ -54,7 +55,21 @@ pub spec fn adds_up(species: [Statement], total: Statement) -> Bool {
     and total.margin.units == species.sum(each => each.margin.units)
 }
 
-fn add<D: Decimal>(a: D, b: D) -> D fails TooLarge { a.checked_add(b) else fail TooLarge {} }
+// Says that no line is negative, and that each line's sum can be held.
+spec fn can_add_up(species: [Statement]) -> Bool {
+  can_add(species, each => each.gross.units)
+    and can_add(species, each => each.defects.units)
+    and can_add(species, each => each.felling.units)
+    and can_add(species, each => each.hauling.units)
+    and can_add(species, each => each.margin.units)
+}
+
+spec fn can_add(species: [Statement], line_of: fn(Statement) -> Int) -> Bool {
+  (every each in species { line_of(each) >= 0 })
+    and species.sum(each => line_of(each)) <= Int.max_value()
+}
+
+fn add(a: Usd, b: Usd) -> Usd fails TooLarge { a.checked_add(b) else fail TooLarge {} }
 
 // Shares the roads among the species, by their value before roads. If none has any value, none gets
 // a share.
