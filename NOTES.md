@@ -8,6 +8,12 @@
 - **Which species bears the roads?** They're shared in proportion to each species' value before
   roads. If no species has any value, none bears them. They still come off the total, and the
   report gives them a row of their own.
+- **Can overlapping defects take more wood than they cover?** Today they can, since losses add up
+  over the whole log: two of 60% on the same quarter of a log take 30% of it. That lowers the value.
+  The alternatives are to stop at 100% of each stretch, or to count only the worst defect there.
+- **May the plots cover more than the stand?** It's accepted, and the sample is scaled down. So
+  `"fixed_acres": 5`, written for a fifth of an acre, gives a value 25 times too low with no warning.
+  Refusing it would catch some such slips, but also a small stand valued from a neighbor's plots.
 - **Which units?** The spec names none. They're inches, feet, acres, miles and dollars.
 
 ## Rules that must always hold
@@ -21,7 +27,7 @@
 
 ## Other rules
 - Diameters lie on straight lines between a taper table's points, rounded down to a tenth of an
-  inch. A table that widens toward the top is refused.
+  inch, so 24.09 meets a maximum of 24. A table that widens toward the top is refused.
 - Trim is part of a log for its fit, its small end and its defects, but not for its volume.
 - A log's volume is read at the whole inch at or below its small end. If a product permits a log
   that's off its volume table, the appraisal is refused: extend the table, or set a maximum diameter.
@@ -37,9 +43,11 @@
 - A species' trees, volumes and lines of money are each rounded to a hundredth after scaling up,
   with halves going up. Before that, only a prism's amounts per acre are rounded, to 13 places. The
   report rounds the trees again, to a whole number.
+- The roads' odd cents go to the species whose shares lost most by rounding, and then in order of name.
 - A stand or a species that can't pay for its roads has a negative value.
 - Species are listed in order of name, and their products in the sale's order. A product that a
   species has no log of is left out.
 - A cruise with no plots is refused.
 - A tree is 4.5 to 400 ft tall with a DBH of 1 to 500 in, and a log is at least 1 ft long. Other
-  numbers have ranges as generous, which a refusal states. A total too large to hold is refused.
+  numbers have ranges as generous, which a refusal states. A total above about 92 quadrillion is
+  refused.

@@ -12,7 +12,8 @@ defects, felling, hauling, roads and the buyer's margin, it reports the timber's
 
 The first run prints [example/report.txt](example/report.txt), and the second lists each measured
 tree's logs. The example's tapers and prices are made up. The command exits with 1 for a mistake in
-a file, with 2 for a wrong argument or a file that can't be read, and with 3 if output was lost.
+a file, with 2 for a wrong argument or a file that can't be read, and with 3 if the report can't be
+written. A closed pipe, as after `| head`, ends it quietly with 141.
 
 ## The three files
 
@@ -80,21 +81,25 @@ Of `cut_sample`, whose logs `appraise` and `--logs` both use:
 Of `appraise`, whenever it gives an answer:
 - Each species that was measured is listed once, in order of name.
 - A species' trees, its volume of each product and each of its lines before roads are the average
-  per acre of all the plots, with trees or without, times the stand's acres.
+  per acre of all the plots, with trees or without, times the stand's acres. With fixed plots, that's
+  to the nearest hundredth. With a prism, each tree's amount per acre is first rounded to 13 places.
 - The total bears each road cost exactly once. The species' shares add up to that same sum, and each
   is within a cent of its part by value. If no species has any value, they bear none, and only the
-  total shows the roads.
-- Each other line of the total is the sum of the species' lines, to the cent.
+  total has the roads.
+- Each of the total's lines before roads is the sum of the species' lines, to the cent.
 
 The proofs don't cover a call that panics, as on an overflow, or that runs out of memory.
 
 ## What's only tested
 
 - Which of two equally valuable cuttings is chosen, and which species gets an odd cent of the roads.
-- That `appraise` calls a total too large only when it is, and that the largest inputs don't overflow.
+- That `appraise` gives an answer whenever `cut_sample` does and the totals can be held. That's proved
+  of scaling up one total and of adding up the species, but not of the whole call.
+- That the largest inputs don't overflow.
 - The prism's constant, 576 / pi, which the claim repeats.
 - Reading the files, what a refusal says, and printing the reports, including that the printed
   money adds up across and down.
+- That another project can add the library and call it.
 
 Logs, tree counts, volumes and every line of money are also compared with an independent model, on
 generated tapers, volume tables, sales and cruises. They haven't been compared with a real

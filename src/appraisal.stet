@@ -88,6 +88,8 @@ fn cut_tree(tables: Tables, sale: Sale, tree: Tree, taper: Taper, offers: [Offer
   stem = Stem.new(tree, taper, sale.stump_height)
   proof rules.volumes_agree(tables, sale, tree, stem, offers)
   best = bucking.buck(stem, offers)
+
+  // What the offers permit of the stem, the sale permits of the tree.
   proof rules.plan_is_cutting(tables, sale, tree, stem, offers, best)
 
   // A stem never widens, so a log that's thick enough at its top is thick enough all along.
