@@ -174,3 +174,62 @@ test "--logs prints every log of every tree" (seed: u64) with scenarios {
 
   expect rows.size == next
 }
+
+// The rest share a job that's easy to work by hand. The oak has one log of 256 board feet, which is
+// worth $256.00 when it's sound.
+
+const oak_tables = """
+  \{"tapers": \{"oak": [\{"height": 0, "diameter": 100}, \{"height": 100, "diameter": 100}]},
+   "volumes": \{"scale":
+     \{"unit": "board_feet", "lengths": [16], "rows": [\{"diameter": 20, "volumes": [256]}]}}}
+  """
+const oak_sale = """
+  \{"stump_height": 0, "margin": 0, "roads": \{}, "products": \{"sawlog":
+    \{"volume_table": "scale", "lengths": [16], "min_diameter": 10, "prices": \{"oak": 1000},
+     "felling": 0, "miles": 0, "hauling_per_mile": 0}}}
+  """
+const oak = `{"species": "oak", "dbh": 20, "height": 16}`
+
+fn run_on(sample: Str, flags: Str = "") -> CommandResult {
+  var ran = CommandResult {}
+  with_example(() => {
+    write_file("tables", oak_tables)
+    write_file("sale", oak_sale)
+    write_file("cruise", sample)
+    ran = run_command("{flags} tables sale cruise")
+  })
+
+  ran
+}
+
+// Returns a cruise on one line, with this tree on the first of its plots.
+fn cruise_with(tree: Str, acres: Str, design: Str, plot_count: Int) -> Text {
+  plots = List.filled_by(plot_count, i => "\"{i + 1}\": [{if i == 0 { tree } else { "" }}]")
+  "\{\"acres\": {acres}, \"design\": \{{design}}, \"plots\": \{{plots.join(", ")}}}"
+}
+
+// Returns the words of the report's last line.
+fn total_of(ran: CommandResult) -> List<Text> {
+  expect ran.exit_code == 0 and ran.stderr == ""
+  last = ran.stdout.lines().last() else panic("a report has a total")
+  last.words().map(word => Text(word))
+}
+
+fn refusal_of(message: Str) -> CommandResult {
+  CommandResult { exit_code: 1, stderr: "timber: {message}\n" }
+}
+
+test "plots that cover more than the stand are refused, with both areas" with scenarios {
+  expect run_on(cruise_with(oak, "40", `"fixed_acres": 5`, 10), each("", "--logs"))
+    == refusal_of("cruise: the plots cover 50 acres (10 of 5 each), but the stand has only 40")
+}
+
+test "plots may cover the stand exactly, and an empty one more is too many" with scenarios {
+  expect total_of(run_on(cruise_with(oak, "4", `"fixed_acres": 0.2`, 20))).last() == "256.00"
+  expect run_on(cruise_with(oak, "4", `"fixed_acres": 0.2`, 21))
+    == refusal_of("cruise: the plots cover 4.2 acres (21 of 0.2 each), but the stand has only 4")
+}
+
+test "a prism cruise may have any number of plots" with scenarios {
+  expect total_of(run_on(cruise_with(oak, "1", `"prism": 20`, 21))).last() == "111.75"
+}
