@@ -36,6 +36,9 @@ pub fn cut_sample(tables: Tables, sale: Sale, sample: Cruise) -> List<CutTree> {
   // It's refused just when the tables lack something that the sale or a tree needs.
   claim succeeds == (market.is_covered(tables, sale) and are_on_tables(tables, sale, sample))
 
+  // Plots that cover more than their stand are never valued.
+  claim if succeeds { cruise.plots_fit(sample) }
+
   // Each tree comes back once, in its place, with the best logs that its own measurements allow.
   claim if succeeds {
     are_cut(tables, sale, tally(sample.plots.entry_list()), result)
@@ -124,6 +127,9 @@ pub fn appraise(tables: Tables, sale: Sale, sample: Cruise) -> Appraisal {
       is_average(tables, sale, sample, cut.filter(tree => tree.species == each.name), each)
     }
   }
+
+  // Plots that cover more than their stand are never valued.
+  claim if succeeds { cruise.plots_fit(sample) }
 
   // Each species that was measured is listed once, in order of name, and no other is.
   claim if succeeds {

@@ -330,6 +330,18 @@ test "a stand and plots of any size scale up as a plain model says" (
   }
 }
 
+test "a stand never has fewer trees than were measured on its fixed plots" (
+  seed: u64,
+  acres: cruise.Acres,
+  size: cruise.PlotAcres,
+) {
+  var job = drawn.job(seed)
+  job.sample = Cruise { ..job.sample, acres, design: :fixed_acres(size) }
+  found = appraise(job.tables, job.sale, job.sample) catch _ { return }
+  measured = job.sample.plots.values().sum(trees => trees.size)
+  expect found.species.sum(each => each.trees) >= Total(measured)
+}
+
 test "the drawn jobs sell logs in every unit, and have empty plots and trees with no logs" {
   var units = Set<Text>(), with_logs = 0, without_logs = 0, empty_plots = 0
   for seed in 0..20 {

@@ -79,6 +79,12 @@ fn divide(dividend: Integer, divisor: Integer) -> Integer {
   dividend.div_rounded(divisor, :half_up) else panic("the divisor isn't zero")
 }
 
+// Says that the plots, with trees or without, cover no more than the stand. A prism's have no area.
+pub spec fn plots_fit(sample: Cruise) -> Bool {
+  sample.design is not :fixed_acres(size)
+    or sample.plots.size * size.units <= sample.acres.units * 100
+}
+
 // A fixed plot's trees all count alike. A prism's tree is multiplied by the factor, over its basal
 // area of pi * DBH² / 576, which gives its amount per acre to 13 places.
 pub spec fn weighted(design: Design, millionths: Int, dbh: Dbh) -> Int {
