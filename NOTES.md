@@ -11,9 +11,6 @@
 - **Can overlapping defects take more wood than they cover?** Today they can, since losses add up
   over the whole log: two of 60% on the same quarter of a log take 30% of it. That lowers the value.
   The alternatives are to stop at 100% of each stretch, or to count only the worst defect there.
-- **May the plots cover more than the stand?** It's accepted, and the sample is scaled down. So
-  `"fixed_acres": 5`, written for a fifth of an acre, gives a value 25 times too low with no warning.
-  Refusing it would catch some such slips, but also a small stand valued from a neighbor's plots.
 - **Which units?** The spec names none. They're inches, feet, acres, miles and dollars.
 
 ## Rules that must always hold
@@ -24,6 +21,7 @@
 5. A plot with no trees still counts in the average.
 6. Fixed road costs are deducted exactly once, however many plots, trees and species there are.
 7. The report adds up to the cent.
+8. Fixed plots that cover more than their stand are never valued.
 
 ## Other rules
 - Diameters lie on straight lines between a taper table's points, rounded down to a tenth of an

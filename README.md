@@ -36,6 +36,9 @@ optional. An unknown or repeated name is refused.
 **Cruise**
 - The stand's `acres`, and its `design`: `{"fixed_acres": 0.2}`, or `{"prism": 20}` with the basal
   area factor.
+- Fixed plots, counting the empty ones, may together cover the whole stand, as a full tally does, but
+  no more. A cruise whose plots cover more is refused, with both areas. A wrong plot size that still
+  fits can't be noticed, so check it. A prism cruise has no such limit.
 - `plots`, by name, each a list of trees. List an empty plot as `[]`.
 - A tree has `species`, `dbh`, total `height`, `usable_height`? above the ground, and `defects`?.
 - A defect runs `from`? one height `to`? another, and by default covers the whole stem. It has a
@@ -47,6 +50,7 @@ optional. An unknown or repeated name is refused.
 Add it to a project with `stet add DIR woodlot/timber`, where DIR is this folder. It does no input or
 output, and [timber.stet](timber.stet) lists all that it offers. Build a `Tables`, a `Sale` and a
 `Cruise`, or read them from JSON, and call `appraise`. `cut_sample` returns the logs themselves.
+Both fail with `OversizedPlots` if the plots cover more than the stand, however the cruise was made.
 
     import json
     import woodlot/timber { Cruise, Sale, Tables }
@@ -75,10 +79,11 @@ Of `cut_sample`, whose logs `appraise` and `--logs` both use:
   sale's prices, costs and margin, to a millionth.
 - No other set of permitted logs, starting at any tenths of a foot, would earn the owner more, and
   every log earns something.
-- It refuses a job just when the tables lack a taper, a length or a volume that the sale names or a
-  tree needs.
+- It refuses a job just when fixed plots cover more than the stand, or the tables lack a taper, a
+  length or a volume that the sale names or a tree needs.
 
 Of `appraise`, whenever it gives an answer:
+- Fixed plots, counting the empty ones, cover no more than the stand.
 - Each species that was measured is listed once, in order of name.
 - A species' trees, its volume of each product and each of its lines before roads are the average
   per acre of all the plots, with trees or without, times the stand's acres. With fixed plots, that's

@@ -14,7 +14,7 @@ import ./src/volumes
 
 // Returns what the standing timber is worth.
 pub fn appraise(tables: Tables, sale: Sale, sample: Cruise) -> Appraisal
-    fails Mismatch | BadTree | TooLarge {
+    fails OversizedPlots | Mismatch | BadTree | TooLarge {
   claim same as appraisal.appraise
 
   appraisal.appraise(tables, sale, sample)
@@ -22,7 +22,7 @@ pub fn appraise(tables: Tables, sale: Sale, sample: Cruise) -> Appraisal
 
 // Returns every measured tree with its most valuable logs, in the cruise's order.
 pub fn cut_sample(tables: Tables, sale: Sale, sample: Cruise) -> List<CutTree>
-    fails Mismatch | BadTree {
+    fails OversizedPlots | Mismatch | BadTree {
   claim same as appraisal.cut_sample
 
   appraisal.cut_sample(tables, sale, sample)
@@ -67,6 +67,7 @@ pub type Log = logs.Log
 pub type Account = logs.Account
 
 // The refusals
+pub type OversizedPlots = cruise.OversizedPlots
 pub type Mismatch = market.Mismatch
 pub type BadTree = appraisal.BadTree
 pub type TreeProblem = appraisal.TreeProblem

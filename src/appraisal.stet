@@ -33,17 +33,19 @@ BadTree is Shown {
 
 // Returns every measured tree with its most valuable logs, in the cruise's order.
 pub fn cut_sample(tables: Tables, sale: Sale, sample: Cruise) -> List<CutTree> {
-  // It's refused just when the tables lack something that the sale or a tree needs.
-  claim succeeds == (market.is_covered(tables, sale) and are_on_tables(tables, sale, sample))
-
-  // Plots that cover more than their stand are never valued.
-  claim if succeeds { cruise.plots_fit(sample) }
+  // It's refused just when the plots cover more than their stand, or the tables lack something that
+  // the sale or a tree needs.
+  claim succeeds
+    == (cruise.plots_fit(sample)
+      and market.is_covered(tables, sale)
+      and are_on_tables(tables, sale, sample))
 
   // Each tree comes back once, in its place, with the best logs that its own measurements allow.
   claim if succeeds {
     are_cut(tables, sale, tally(sample.plots.entry_list()), result)
   }
 
+  sample.check()
   sale.check(tables)
 
   var cut = List<CutTree>(), offers = Map<Text, List<Offer>>()

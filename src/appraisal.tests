@@ -1,3 +1,4 @@
+import json
 import ./drawn { Job }
 import ./market { Product }
 import ./model
@@ -108,6 +109,22 @@ test "a tally of every tree in the stand comes to just those trees" {
   expect found.money.gross == 170_000 and found.money.felling == 68_000
 }
 
+test "plots that cover more than the stand are refused, whether they're built or read" {
+  built = Cruise { ..cruise_of([[short("oak")], []]), design: :fixed_acres(5.0001) }
+  sample = each(built, json.decode_strict<Cruise>(json.encode(built)))
+  expect cut_sample(tables(), sale(), sample) fails cruise.OversizedPlots {
+    count: 2,
+    size: 5.0001,
+    stand: 10,
+  }
+
+  expect appraise(tables(), sale(), sample) fails cruise.OversizedPlots {
+    count: 2,
+    size: 5.0001,
+    stand: 10,
+  }
+}
+
 test "a stand with nothing to sell is worth less than nothing, by the cost of the roads" {
   bare = appraise(tables(), sale(), cruise_of([[], []]))
   expect bare.species.is_empty() and bare.total.value() == -1000
@@ -151,8 +168,8 @@ test "the most valuable tree that the limits allow is appraised" {
   expect appraise(largest, terms, sample).total.gross == 4_000_000_000_000
 
   // Three plots with one each have the same average, however much they add up to.
-  thrice = Cruise { ..cruise_of([[giant], [giant], [giant]]), acres: 1, design: :fixed_acres(1) }
-  expect appraise(largest, terms, thrice).total.gross == 4_000_000_000_000
+  thrice = Cruise { ..cruise_of([[giant], [giant], [giant]]), acres: 3, design: :fixed_acres(1) }
+  expect appraise(largest, terms, thrice).total.gross == 3 * 4_000_000_000_000
 
   // The most that can be held is $92,233,720,368,547,758.07.
   expect appraise(largest, terms, Cruise { ..thrice, acres: 23_058.43 }).total.gross
@@ -317,13 +334,18 @@ test "in any job, the trees, volumes and money are those of a plain model" (seed
   }
 }
 
-test "a stand and plots of any size scale up as a plain model says" (
+test "a stand and plots of any size scale up, or are refused, as a plain model says" (
   seed: u64,
   acres: cruise.Acres,
   design: Design,
 ) {
   var job = drawn.job(seed)
   job.sample = Cruise { ..job.sample, acres, design }
+  if model.is_oversized(job.sample) {
+    expect appraise(job.tables, job.sale, job.sample) fails cruise.OversizedPlots { .. }
+    return
+  }
+
   cut = cut_sample(job.tables, job.sale, job.sample)
   for species in appraise(job.tables, job.sale, job.sample).species {
     expect_modeled_species(job, cut.filter(each => each.species == species.name), species)
@@ -337,7 +359,7 @@ test "a stand never has fewer trees than were measured on its fixed plots" (
 ) {
   var job = drawn.job(seed)
   job.sample = Cruise { ..job.sample, acres, design: :fixed_acres(size) }
-  found = appraise(job.tables, job.sale, job.sample) catch _ { return }
+  found = appraise(job.tables, job.sale, job.sample) catch cruise.OversizedPlots(_) { return }
   measured = job.sample.plots.values().sum(trees => trees.size)
   expect found.species.sum(each => each.trees) >= Total(measured)
 }

@@ -21,6 +21,32 @@ pub data Cruise {
 
 pub Cruise is Json
 
+// There are `count` fixed plots of this `size`, which together cover more than the `stand`.
+pub data OversizedPlots { count: Int, size: PlotAcres, stand: Acres }
+
+OversizedPlots is Shown {
+  fn text(self) -> Text {
+    covered = (@size * @count).text().without_trailing_zeros()
+    size = @size.text().without_trailing_zeros()
+    stand = @stand.text().without_trailing_zeros()
+    "the plots cover {covered} acres ({@count} of {size} each), but the stand has only {stand}"
+  }
+}
+
+// Fails if the plots can't fit in the stand, since a wrong size would scale the whole value. This
+// isn't a `where`, whose message couldn't give the two areas.
+internal fn Cruise.check(self) fails OversizedPlots {
+  claim succeeds == plots_fit(self)
+
+  :fixed_acres(size) = @design else return
+
+  // A plot's size has two more places than the stand's.
+  room_for = @acres.units * 100 / size.units
+  if @plots.size > room_for {
+    fail OversizedPlots { count: @plots.size, size, stand: @acres }
+  }
+}
+
 // An estimate for the whole stand, of dollars, volume or trees.
 pub type Total = Decimal(2)
 

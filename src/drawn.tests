@@ -106,7 +106,9 @@ fn draw_cruise(edit rng: Rng) -> Cruise {
     :prism(BasalAreaFactor.units(rng.between(500, 4000)))
   }
 
-  Cruise { acres: Acres.units(rng.between(1, 20_000)), design, plots }
+  // The stand has room for its plots.
+  least = if design is :fixed_acres(size) { (plots.size * size.units).ceil_div(100) } else { 1 }
+  Cruise { acres: Acres.units(rng.between(least, 20_000)), design, plots }
 }
 
 fn draw_tree(edit rng: Rng) -> Tree {

@@ -103,6 +103,13 @@ pub fn tree_value(tables: Tables, sale: Sale, tree: Tree) -> F64 {
   best_below[best_below.size - 1]
 }
 
+// Says whether the plots cover more than the stand. Areas are to 0.0001 of an acre, and half of
+// that allows for the floats.
+pub fn is_oversized(sample: Cruise) -> Bool {
+  sample.design is :fixed_acres(size)
+    and F64(size) * F64(sample.plots.size) > F64(sample.acres) + 0.00005
+}
+
 // Returns how many of the stand's trees a measured one stands for.
 pub fn stands_for(sample: Cruise, dbh: F64) -> F64 {
   per_acre = match sample.design {

@@ -3,7 +3,7 @@ import cli
 import io
 import json { Json }
 import system
-import timber { Cruise, Sale, Tables }
+import timber { Cruise, OversizedPlots, Sale, Tables }
 import ./report
 
 // Values standing timber from sample plots.
@@ -39,7 +39,12 @@ fn run(options: Options) {
   sale = load<Sale>(options.sale)
   sample = load<Cruise>(options.cruise)
   output = report_on(tables, sale, sample, options.logs) catch e {
-    fail Failure { exit_code: 1, message: "{e}" }
+    message = match e {
+      OversizedPlots(_) => "{options.cruise.path()}: {e}"
+      else => "{e}"
+    }
+
+    fail Failure { exit_code: 1, message }
   }
 
   io.with_stdout(add => add(output)) catch e {
