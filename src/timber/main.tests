@@ -233,3 +233,32 @@ test "plots may cover the stand exactly, and an empty one more is too many" with
 test "a prism cruise may have any number of plots" with scenarios {
   expect total_of(run_on(cruise_with(oak, "1", `"prism": 20`, 21))).last() == "111.75"
 }
+
+fn oak_with(defects: Str) -> Text { oak.replace("}", ", \"defects\": [{defects}]}") }
+
+// Runs the command on a stand of just this tree.
+fn run_on_tree(tree: Str, flags: Str = "") -> CommandResult {
+  run_on(cruise_with(tree, "1", `"fixed_acres": 1`, 1), flags)
+}
+
+table Rot          | defects: Str                                   | lost: Str            | value: Str {
+  same_stretch     | `{"to": 4, "loss": 60}, {"to": 4, "loss": 60}` | "64.00"              | "192.00"
+  part_shared      | `{"to": 8, "loss": 60}, {"from": 4, "to": 12, "loss": 70}` | "147.20" | "108.80"
+  half_wholly_lost | `{"loss": 70}, {"to": 8, "loss": 90}`          | "217.60"             | "38.40"
+  under_all        | `{"loss": 30}, {"to": 4, "loss": 50}`          | "108.80"             | "147.20"
+  end_to_end       | `{"to": 4, "loss": 60}, {"from": 4, "to": 8, "loss": 60}` | "76.80"   | "179.20"
+}
+
+test "overlapping defects take no more wood than they cover" with scenarios {
+  rot = each(Rot.all)
+  ran = run_on_tree(oak_with(rot.defects))
+  expect total_of(ran) == ["Total", "256.00", rot.lost, "0.00", "0.00", "0.00", "0.00", rot.value]
+
+  // A sound board foot is worth a dollar.
+  expect ran.stdout.contains("{rot.value}  board feet")
+}
+
+test "a single defect of 100% still has to be cut out" with scenarios {
+  ran = run_on_tree(oak_with(`{"to": 4, "loss": 100}`), "--logs")
+  expect ran.stdout.lines()[1].words().list() == ["1", "1", "oak", "none"]
+}
