@@ -88,6 +88,11 @@ pub fn Stem.loss(self, bottom: Feet, top: Feet) -> Percent {
 
   claim result.units == unsound_share(@defects, bottom, top)
 
+  // However many defects there are, they take no more than the wood that they cover, to the nearest
+  // hundredth of a percent.
+  spec tenths = top.units - bottom.units
+  claim 2 * result.units * tenths <= 20_000 * tenths_with_any(@defects, bottom, top) + tenths
+
   length = top.units - bottom.units
   whole = Percent(100).units * length
   var lost = 0
@@ -117,8 +122,16 @@ pub spec fn unsound_share(defects: [Defect], bottom: Feet, top: Feet) -> Int {
 
 // Counts the tenths of a foot in the log that have this defect, one at a time.
 spec fn tenths_covered(defect: Defect, bottom: Feet, top: Feet) -> Int {
-  range_list(bottom.units, top.units)
-    .count(at => defect.from.units <= at and (defect.to is not some(end) or at < end.units))
+  range_list(bottom.units, top.units).count(at => covers(defect, at))
+}
+
+spec fn tenths_with_any(defects: [Defect], bottom: Feet, top: Feet) -> Int {
+  range_list(bottom.units, top.units).count(at => defects.any(defect => covers(defect, at)))
+}
+
+// Says that the defect is in the tenth of a foot that starts `at` tenths up.
+spec fn covers(defect: Defect, at: Int) -> Bool {
+  defect.from.units <= at and (defect.to is not some(end) or at < end.units)
 }
 
 proof fn count_covered(defect: Defect, bottom: Feet, top: Feet) {

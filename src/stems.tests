@@ -40,3 +40,32 @@ test "losses add up, to at most the whole log" {
   expect stem.loss(1, 17) == 57.5
   expect stem.loss(1, 9) == 100
 }
+
+type Tenths = Int where 0 <= it <= 100
+data Rot { from: Tenths, extra_length: Tenths, loss: Percent }
+
+// In hundredths of a percent, times tenths of a foot.
+fn wood_lost(stem: Stem, bottom: Int, top: Int) -> Int {
+  stem.loss(Feet.units(bottom), Feet.units(top)).units * (top - bottom)
+}
+
+// Neither part can lose more than all of itself, so no stretch of the log does.
+test "a log loses just what its two parts would, wherever it's divided" (
+  rots: List<Rot>,
+  bottom: Tenths,
+  below: Tenths,
+  above: Tenths,
+) {
+  stem = stem_with(rots.map(rot => Defect {
+    from: Feet.units(rot.from),
+    to: Feet.units(rot.from + rot.extra_length + 1),
+    loss: rot.loss,
+  }))
+
+  middle = bottom + below + 1
+  top = middle + above + 1
+  parts = wood_lost(stem, bottom, middle) + wood_lost(stem, middle, top)
+
+  // Each of the three losses is rounded by up to half a hundredth of a percent.
+  expect (wood_lost(stem, bottom, top) - parts).abs() <= top - bottom
+}
