@@ -8,9 +8,6 @@
 - **Which species bears the roads?** They're shared in proportion to each species' value before
   roads. If no species has any value, none bears them. They still come off the total, and the
   report gives them a row of their own.
-- **Can overlapping defects take more wood than they cover?** Today they can, since losses add up
-  over the whole log: two of 60% on the same quarter of a log take 30% of it. That lowers the value.
-  The alternatives are to stop at 100% of each stretch, or to count only the worst defect there.
 - **Which units?** The spec names none. They're inches, feet, acres, miles and dollars.
 
 ## Rules that must always hold
@@ -22,6 +19,7 @@
 6. Fixed road costs are deducted exactly once, however many plots, trees and species there are.
 7. The report adds up to the cent.
 8. Fixed plots that cover more than their stand are never valued.
+9. No stretch of a log loses more wood than it has.
 
 ## Other rules
 - Diameters lie on straight lines between a taper table's points, rounded down to a tenth of an
@@ -32,8 +30,9 @@
 - Wood may be left below or between logs, at no cost. A log that would earn nothing isn't cut.
 - Of equally valuable choices, the lower log wins, and then the product and length listed first.
 - A log has the grade of its worst part.
-- A defect's loss counts by the share of the log's length that it covers, to 0.01% of the log. Losses
-  add up, to at most the whole log.
+- At each height, the losses of the defects there add up, to at most 100%. A log's loss is the
+  average of that along its length, rounded once to 0.01%, and the logs are chosen by it.
+- Defects that only add up to 100% don't have to be cut out, as a single one of 100% does.
 - Felling and hauling are charged on a log's whole volume, sound or not.
 - A species that's measured or priced must have a taper table, and names must match exactly. One
   with no price is listed with no value.

@@ -77,6 +77,9 @@ Of `cut_sample`, whose logs `appraise` and `--logs` both use:
   no culled wood, and goes to a mill that buys the species.
 - A log's sound volume and its five lines of money follow from its volume table, its defects and the
   sale's prices, costs and margin, to a millionth.
+- A log's loss is the average along it, trim included, of its defects' losses at each height, which
+  add up to at most 100% there. So defects take no more wood than they cover, apart from rounding
+  the log's loss to 0.01%.
 - No other set of permitted logs, starting at any tenths of a foot, would earn the owner more, and
   every log earns something.
 - It refuses a job just when fixed plots cover more than the stand, or the tables lack a taper, a

@@ -27,6 +27,14 @@ test "culled wood is cut out" {
   expect logs_of(nailed, [("saw", Product { ..sawlog(), lengths: [16] })]) == ["saw 6.3-22.8"]
 }
 
+test "a log is chosen by its loss, with each stretch stopped at 100%" {
+  // The lowest log has 121 board feet, and the rot takes one of its 16.5 feet, though it adds up to
+  // 2.7. That earns $78, and a sound log above the rot has 100 board feet, which earn $70.
+  rot = List.filled(3, Defect { to: 2, loss: 90 })
+  forked = Tree { ..tree("oak", rot), dbh: 19.2, usable_height: 20 }
+  expect logs_of(forked, [("saw", Product { ..sawlog(), lengths: [16] })]) == ["saw 1.0-17.5"]
+}
+
 test "the mill with the higher price loses if it's too far away" {
   near = Product { ..sawlog(), lengths: [16] }
   far = Product { ..near, prices: Map.of_pairs([("oak", 1100)]), miles: 100 }

@@ -119,7 +119,7 @@ fn draw_tree(edit rng: Rng) -> Tree {
     defects.push(Defect {
       from: Feet.units(from),
       to: if rng.chance(0.8) { Feet.units(min(from + rng.between(1, 150), height)) } else { none },
-      loss: if rng.chance(0.2) { 100 } else { Percent.units(rng.below(6000)) },
+      loss: if rng.chance(0.2) { 100 } else { Percent.units(rng.below(10_000)) },
       grade: rng.between(1, 4),
     })
   }

@@ -31,6 +31,29 @@ fn diameter(tables: Tables, tree: Tree, at: Int) -> Int {
   tree.dbh.units * (low.diameter.units * span - fall) / (span * 10_000)
 }
 
+// Returns hundredths of a percent, times tenths of a foot. The log is divided wherever a defect
+// starts or ends, so that each piece has the same defects all along it.
+fn wood_lost(tree: Tree, bottom: Int, top: Int) -> Int {
+  var lost = 0, low = bottom
+  while low < top {
+    var high = top, losses = 0
+    for defect in tree.defects {
+      end = (defect.to else tree.height).units
+      if low < defect.from.units {
+        high = min(high, defect.from.units)
+      } else if low < end {
+        high = min(high, end)
+        losses += defect.loss.units
+      }
+    }
+
+    lost += (high - low) * min(losses, 10_000)
+    low = high
+  }
+
+  lost
+}
+
 // Returns the log that starts `bottom` tenths of a foot up, or none if the mill wouldn't take it.
 pub fn log_at(
   tables: Tables,
@@ -53,15 +76,13 @@ pub fn log_at(
     return none
   }
 
-  var lost = 0.0
   for defect in tree.defects {
     shared = min(top, (defect.to else tree.height).units) - max(bottom, defect.from.units)
     if shared <= 0 { continue }
     if defect.loss == 100 or defect.grade > (product.worst_grade else 99) { return none }
-    lost += F64(shared * defect.loss.units)
   }
 
-  sound = max(1.0 - (lost / F64(top - bottom)).round() / 10_000.0, 0.0)
+  sound = 1.0 - (F64(wood_lost(tree, bottom, top)) / F64(top - bottom)).round() / 10_000.0
   table = tables.volumes[product.volume_table]
   column = table.lengths.find_where(each => each == length) else panic("the table has each length")
   volume = F64(table.rows[small_end / 10 - table.rows[0].diameter].volumes[column])

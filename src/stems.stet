@@ -34,10 +34,19 @@ pub type Stem {
   pub readonly top: Feet,
   pub readonly defects: List<Defect>,
   diameters: List<Inches>,  // at each tenth of a foot from the ground to `top`
+  // at each of those heights, the losses of all the tenths below it, added up
+  lost_below: List<Int>,
 }
   claim @diameters.size == @top.units + 1
   claim every low in 0..@diameters.size {
     every high in low..@diameters.size { @diameters[high] <= @diameters[low] }
+  }
+  claim are_running_losses(@defects, @top, @lost_below)
+  // No stretch loses more wood than it has.
+  claim every low in 0..@lost_below.size {
+    every high in low..@lost_below.size {
+      0 <= @lost_below[high] - @lost_below[low] <= 10_000 * (high - low)
+    }
   }
 
 pub fn Stem.new(tree: Tree, table: Taper, stump: Feet) -> Stem {
@@ -60,7 +69,30 @@ pub fn Stem.new(tree: Tree, table: Taper, stump: Feet) -> Stem {
     taper.never_widens(table, tree.dbh, tree.height, Feet.units(low), Feet.units(high))
   }
 
-  Stem { stump, top, defects: tree.defects, diameters }
+  Stem {
+    stump,
+    top,
+    defects: tree.defects,
+    diameters,
+    lost_below: running_losses(tree.defects, top),
+  }
+}
+
+// Adds up the losses from the ground, so that each of the many logs that are tried needs only a
+// subtraction.
+fn running_losses(defects: [Defect], top: Feet) -> List<Int> {
+  claim are_running_losses(defects, top, result)
+
+  var lost_below: List<Int> = [0]
+  for at in 0..top.units {
+    invariant are_running_losses(defects, Feet.units(at), lost_below)
+
+    losses =
+      defects.sum(defect => defect.overlap(Feet.units(at), Feet.units(at + 1)) * defect.loss.units)
+    lost_below.push(lost_below[at] + min(losses, Percent(100).units))
+  }
+
+  lost_below
 }
 
 // Returns the diameter inside the bark.
@@ -81,10 +113,10 @@ pub fn Stem.is_fit(self, bottom: Feet, top: Feet, worst_grade: Grade?) -> Bool {
   })
 }
 
-// Returns how much of a log is unsound. Each defect counts by the share of the log's length that it
-// covers, and they add up, to at most the whole log.
+// Returns how much of a log is unsound. At each height the defects' losses add up, to at most 100%,
+// and this is the average of that along the log.
 pub fn Stem.loss(self, bottom: Feet, top: Feet) -> Percent {
-  require bottom < top
+  require bottom < top <= @top
 
   claim result.units == unsound_share(@defects, bottom, top)
 
@@ -94,13 +126,7 @@ pub fn Stem.loss(self, bottom: Feet, top: Feet) -> Percent {
   claim 2 * result.units * tenths <= 20_000 * tenths_with_any(@defects, bottom, top) + tenths
 
   length = top.units - bottom.units
-  whole = Percent(100).units * length
-  var lost = 0
-  for defect in @defects {
-    lost += defect.overlap(bottom, top) * defect.loss.units
-    if lost >= whole { return 100 }
-  }
-
+  lost = @lost_below[top.units] - @lost_below[bottom.units]
   Percent.units((lost + length / 2) / length)
 }
 
@@ -113,11 +139,24 @@ pub spec fn is_clear(defects: [Defect], bottom: Feet, top: Feet, worst_grade: Gr
   }
 }
 
-// The average loss along the log, to the nearest hundredth of a percent, and at most all of it.
+// The average loss along the log, to the nearest hundredth of a percent.
 pub spec fn unsound_share(defects: [Defect], bottom: Feet, top: Feet) -> Int {
   length = max(top.units - bottom.units, 1)
-  lost = defects.sum(defect => tenths_covered(defect, bottom, top) * defect.loss.units)
-  min((2 * lost + length) / (2 * length), 10_000)
+  (2 * lost_between(defects, bottom.units, top.units) + length) / (2 * length)
+}
+
+spec fn lost_between(defects: [Defect], bottom: Int, top: Int) -> Int {
+  range_list(bottom, top).sum(at => loss_at(defects, at))
+}
+
+// The loss of one tenth of a foot, in hundredths of a percent. It's at most all of that tenth.
+spec fn loss_at(defects: [Defect], at: Int) -> Int {
+  min(defects.sum(defect => if covers(defect, at) { defect.loss.units } else { 0 }), 10_000)
+}
+
+spec fn are_running_losses(defects: [Defect], top: Feet, lost_below: [Int]) -> Bool {
+  lost_below.size == top.units + 1
+    and every at in 0..lost_below.size { lost_below[at] == lost_between(defects, 0, at) }
 }
 
 // Counts the tenths of a foot in the log that have this defect, one at a time.

@@ -35,10 +35,11 @@ test "a loss counts by the share of the log that it covers" {
   expect stem.loss(5, 21) == 0
 }
 
-test "losses add up, to at most the whole log" {
+test "losses add up, to at most 100% at each height, and needn't be cut out then" {
   stem = stem_with([Defect { loss: 10 }, Defect { to: 9, loss: 95 }])
-  expect stem.loss(1, 17) == 57.5
+  expect stem.loss(1, 17) == 55
   expect stem.loss(1, 9) == 100
+  expect stem.is_fit(1, 17, none)
 }
 
 type Tenths = Int where 0 <= it <= 100
