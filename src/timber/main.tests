@@ -262,3 +262,37 @@ test "a single defect of 100% still has to be cut out" with scenarios {
   ran = run_on_tree(oak_with(`{"to": 4, "loss": 100}`), "--logs")
   expect ran.stdout.lines()[1].words().list() == ["1", "1", "oak", "none"]
 }
+
+table TreeMistake | before: Str      | after: Str                      | why: Str {
+  fine_dbh        | "20"             | "0.18"                          | "dbh: must have at most 1 digits after the point"
+  misspelled_dbh  | "dbh"            | "dhb"                           | "dhb: line 1: dhb isn't allowed here. Did you mean dbh?"
+  no_height       | `, "height": 16` | ""                              | "height: is needed"
+  usable_past_tip | "}"              | `, "usable_height": 17}`        | "usable_height is above the tree's height"
+  loss_past_all   | "}"              | `, "defects": [{"loss": 140}]}` | "defect 1, loss: must be 0 to 100"
+  unknown_species | "oak"            | "ash"                           | `there's no taper table for "ash"`
+}
+
+// Returns a cruise on one line, where this is the second tree of the second plot.
+fn north_with(tree: Str) -> Text {
+  `{"acres": 1, "design": {"prism": 20}, "plots": {"north 1": [], "north 2": [` + "{oak}, {tree}]}}"
+}
+
+test "a refusal of a tree names the file, the plot and the tree's number" with scenarios {
+  mistake = each(TreeMistake.all)
+  expect run_on(north_with(oak.replace(mistake.before, mistake.after)), each("", "--logs"))
+    == refusal_of("cruise: plot north 2, tree 2: {mistake.why}")
+}
+
+test "a plot that's listed twice is named" with scenarios {
+  expect run_on(north_with(oak).replace("north 2", "north 1"))
+    == refusal_of(`cruise: "plots.north 1": appears twice`)
+}
+
+test "a refusal of a product's field names the product, and gives the line" with scenarios {
+  expect_refusal(
+    "sale",
+    `"min_diameter": 10`,
+    `"min_diameter": -10`,
+    "timber: sale: \"products.sawlog.min_diameter, line 14\": must be 0 to 2000\n",
+  )
+}
