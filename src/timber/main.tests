@@ -1,4 +1,5 @@
 // These tests run the real main on a simulated machine, with the files in example/.
+import random
 import timber { Amount, Statement, Usd }
 import server/scenarios { CommandResult, read_file, run_command, write_file }
 import ../drawn { Job }
@@ -295,4 +296,96 @@ test "a refusal of a product's field names the product, and gives the line" with
     `"min_diameter": -10`,
     "timber: sale: \"products.sawlog.min_diameter, line 14\": must be 0 to 2000\n",
   )
+}
+
+// Each of these could pass for part of a JSON path or of JSON itself, or is escaped or cut short.
+const awkward: List<Text> = [
+  "",
+  "a.b",
+  "[0].dbh",
+  `"}], {`,
+  "\\",
+  "érable",
+  "\n",
+  "long ".repeat(60),
+]
+
+table TreeDamage   | before: Str   | after: Str                                | field: Str {
+  out_of_range     | "20"          | "501"                                     | "dbh"
+  wrong_type       | `"oak"`       | "[7]"                                     | "species"
+  missing          | `"dbh": 20, ` | ""                                        | "dbh"
+  unknown          | "dbh"         | "x[3].y"                                  | "x[3].y"
+  repeated         | "}"           | `, "dbh": 20}`                            | "dbh"
+  not_an_object    | oak           | "7"                                       | ""
+  not_json         | "20"          | ".5"                                      | "dbh"
+  no_comma         | "20,"         | "20"                                      | ""
+  half_a_character | "oak"         | `\ud800`                                  | "species"
+  null_defects     | "}"           | `, "defects": null}`                      | "defects"
+  bad_grade        | "}"           | `, "defects": [{"to": 1}, {"grade": 0}]}` | "defect 2, grade"
+  empty_defect     | "}"           | `, "defects": [{"to": 0}]}`               | "defect 1"
+  defect_past_tip  | "}"           | `, "defects": [{"to": 17}]}`              | ""
+  no_taper         | "oak"         | "ash"                                     | ""
+  off_table        | "20"          | "30"                                      | ""
+}
+
+type TreeCount = Int where 0 <= it <= 11
+
+fn expect_one_line(ran: CommandResult, start: Str) {
+  expect ran.exit_code == 1 and ran.stdout == ""
+  expect ran.stderr.starts_with("timber: {system.unquoted_line(start)}")
+  expect ran.stderr.count("\n") == 1
+}
+
+test "any mistake in any tree is put down to its plot and its number" (
+  name: Text,
+  seed: u64,
+  damage: TreeDamage,
+  trees_before: TreeCount,
+  is_on_many_lines: Bool,
+  has_byte_order_mark: Bool,
+) with scenarios {
+  var rng = random.new(seed)
+  plot = name + awkward[rng.below(awkward.size)]
+  good = oak_with(`{"to": 4}, {"grade": 2}`)
+  trees = List.filled(trees_before, good) + [oak.replace(damage.before, damage.after), good]
+  comma = if is_on_many_lines { ",\r\n\t" } else { "," }
+  plots: List<Text> = [
+    "{json.quote("{plot}[0]")}: [{good}]",
+    "{json.quote(plot)}: [{trees.join(comma)}]",
+    "{json.quote("{plot}.")}: []",
+  ]
+  mark = if has_byte_order_mark { "\u{feff}" } else { "" }
+  ran = run_on(mark + `{"design": {"prism": 20}, "plots": {` + plots.join(comma) + `}, "acres": 1}`)
+  expect_one_line(ran, "cruise: plot {plot}, tree {trees_before + 1}: {damage.field}")
+}
+
+// The `name` is replaced by a drawn one, in the file and in the `path`.
+table NamedMistake | file: Str | name: Str    | before: Str    | after: Str   | path: Str {
+  in_plot          | "cruise"  | "2"          | "[]"           | "7"          | "plots.2"
+  in_product       | "sale"    | "pulp"       | "[8]"          | "[8, 0]"     | "products.pulp.lengths[1]"
+  missing_field    | "sale"    | "pulp"       | `"miles": 45,` | ""           | "products.pulp.miles"
+  unknown_field    | "sale"    | "sawlog"     | `"trim": 0.3`  | `"tim": 0.3` | "products.sawlog.tim"
+  in_price         | "sale"    | "white pine" | "420"          | "-420"       | "products.sawlog.prices.white pine"
+  in_road          | "sale"    | "culvert"    | "950"          | "-950"       | "roads.culvert"
+  repeated_road    | "sale"    | "landing"    | "culvert"      | "landing"    | "roads.landing"
+  in_taper         | "tables"  | "red oak"    | ": 79"         | ": 99"       | "tapers.red oak"
+  in_volumes       | "tables"  | "bolts"      | "cords"        | "cord"       | "volumes.bolts.unit"
+}
+
+test "any other refusal of a value gives its real name, whatever that is" (
+  name: Text,
+  seed: u64,
+  mistake: NamedMistake,
+) with scenarios {
+  var rng = random.new(seed)
+
+  // The dash keeps it apart from the example's other names.
+  real = "{name}-{awkward[rng.below(awkward.size)]}"
+  with_example(() => {
+    text = read_file(mistake.file) else panic("it's one of the example's files")
+    damaged = text.replace(mistake.before, mistake.after)
+    write_file(mistake.file, damaged.replace(json.quote(mistake.name), json.quote(real)))
+    ran = run_command("tables sale cruise")
+    expect_one_line(ran, "{mistake.file}: \"{mistake.path.replace(mistake.name, real)}")
+  })
 }
