@@ -20,6 +20,7 @@
 7. The report adds up to the cent.
 8. Fixed plots that cover more than their stand are never valued.
 9. No stretch of a log loses more wood than it has.
+10. A refusal of a tree gives its plot and its number.
 
 ## Other rules
 - Diameters lie on straight lines between a taper table's points, rounded down to a tenth of an
@@ -45,6 +46,8 @@
 - Species are listed in order of name, and their products in the sale's order. A product that a
   species has no log of is left out.
 - A cruise with no plots is refused.
+- A JSON syntax error inside a tree's braces is put down to that tree. One anywhere else only has its
+  position in the file.
 - A tree is 4.5 to 400 ft tall with a DBH of 1 to 500 in, and a log is at least 1 ft long. Other
   numbers have ranges as generous, which a refusal states. A total above about 92 quadrillion is
   refused.

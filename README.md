@@ -15,6 +15,13 @@ tree's logs. The example's tapers and prices are made up. The command exits with
 a file, with 2 for a wrong argument or a file that can't be read, and with 3 if the report can't be
 written. A closed pipe, as after `| head`, ends it quietly with 141.
 
+A refusal is one line. For a mistake in a tree, it gives the file, the plot, the tree, any field and
+the reason. Trees and their defects count from 1. Any other bad value is given by its path, where a
+position in brackets counts from 0.
+
+    timber: cruise.json: plot north 2, tree 2: defect 1, loss, line 9: must be 0 to 100
+    timber: sale.json: "products.sawlog.min_diameter, line 14": must be 0 to 2000
+
 ## The three files
 
 Diameters are in inches, and heights and lengths in feet, all to a tenth. A field marked ? is
@@ -105,8 +112,8 @@ The proofs don't cover a call that panics, as on an overflow, or that runs out o
   of scaling up one total and of adding up the species, but not of the whole call.
 - That the largest inputs don't overflow.
 - The prism's constant, 576 / pi, which the claim repeats.
-- Reading the files, what a refusal says, and printing the reports, including that the printed
-  money adds up across and down.
+- Reading the files, and what a refusal says, including a tree's plot and number.
+- Printing the reports, including that the printed money adds up across and down.
 - That another project can add the library and call it.
 
 Logs, tree counts, volumes and every line of money are also compared with an independent model, on

@@ -3,7 +3,8 @@ import cli
 import io
 import json { Json }
 import system
-import timber { Cruise, OversizedPlots, Sale, Tables }
+import timber { BadTree, Cruise, OversizedPlots, Sale, Tables }
+import ./refusals
 import ./report
 
 // Values standing timber from sample plots.
@@ -22,7 +23,7 @@ data Failure { exit_code: u8, message: Text }
 fn load<T: Json + Owned>(file: cli.File) -> T {
   contents = io.read(file.path()) catch e { fail Failure { exit_code: 2, message: "{e}" } }
   json.decode_strict<T>(contents) catch e {
-    fail Failure { exit_code: 1, message: "{file.path()}: {e}" }
+    fail Failure { exit_code: 1, message: "{file.path()}: {refusals.describe(e, contents)}" }
   }
 }
 
@@ -40,7 +41,7 @@ fn run(options: Options) {
   sample = load<Cruise>(options.cruise)
   output = report_on(tables, sale, sample, options.logs) catch e {
     message = match e {
-      OversizedPlots(_) => "{options.cruise.path()}: {e}"
+      BadTree(_) | OversizedPlots(_) => "{options.cruise.path()}: {e}"
       else => "{e}"
     }
 

@@ -1,0 +1,95 @@
+// Says where in a file a mistake is, by the names that the forester gave.
+import json
+
+// One step down into a JSON text. An object is `unnamed` until its next member's name is read.
+type Step = member(Text) | unnamed | item(Int)
+
+// Returns the message for an error in reading `source`. The error's own text hides the names that
+// come from the file. Its `path` cuts them short and can't tell a dot in one from a dot between
+// two, so they're found from its offset.
+pub fn describe(error: json.Error, source: [u8]) -> Text {
+  offset = error.offset else source.find_invalid_utf8() else return "{error}"
+  var steps = steps_to(source, offset)
+
+  // A missing field's offset is its object's.
+  if error.cause is :missing {
+    (before, last) = error.path.cut_last('.')
+    steps.push(:member(last else before))
+  }
+
+  (_, number) = error.logged_path().cut_text(", line ")
+  line: List<Text> = if number is some(n) { ["line {n}"] } else { [] }
+
+  // A syntax error between two trees is in neither.
+  if steps is [:member("plots"), :member(plot), :item(index), ..]
+      and (steps.size > 3 or error.cause is not :not_json) {
+    place = fields_of(steps[3..]) + line
+    why = if place.is_empty() { "{error.reason}" } else { "{place.join(", ")}: {error.reason}" }
+    return "plot {plot}, tree {index + 1}: {why}"
+  }
+
+  if not error.logged_path().has('*') { return "{error}" }
+
+  place = [path_of(steps)] + line
+  "\"{place.join(", ")}\": {error.reason}"
+}
+
+// Words the steps inside a tree. Its defects count from 1, as trees do.
+fn fields_of(steps: [Step]) -> List<Text> {
+  match steps {
+    [:member("defects"), :item(index), :member(name), ..] => ["defect {index + 1}", name]
+    [:member("defects"), :item(index), ..] => ["defect {index + 1}"]
+    [:member(name), ..] => [name]
+    else => []
+  }
+}
+
+fn path_of(steps: [Step]) -> Text {
+  path = steps.map(step => match step {
+    :member(name) => ".{name}"
+    :unnamed => ""
+    :item(index) => "[{index}]"
+  })
+
+  path.join("").trim_prefix(".")
+}
+
+// Returns the steps from the top of the text to the value at `offset`. What follows that needn't be
+// JSON.
+fn steps_to(source: [u8], offset: Size) -> List<Step> {
+  var steps = List<Step>(), at = 0
+  while at < offset {
+    start = at
+    at += 1
+    match source[start] {
+      '{' => steps.push(:unnamed)
+      '[' => steps.push(:item(0))
+      '}' | ']' => _ = steps.pop()
+      ',' => if steps.pop() is some(last) {
+        steps.push(if last is :item(index) { :item(index + 1) } else { :unnamed })
+      }
+      '"' => {
+        at = end_of_string(source, at)
+        if steps.last() is some(:unnamed)
+            and source[start..at].utf8() is some(quoted)
+            and json.unquote(quoted) is some(name) {
+          steps[steps.size - 1] = :member(name)
+        }
+      }
+      else => {}
+    }
+  }
+
+  steps
+}
+
+// Returns the offset just past the closing quote, or the end of the text if there's none.
+fn end_of_string(source: [u8], inside: Int) -> Int {
+  var at = inside
+  while at < source.size {
+    if source[at] == '"' { return at + 1 }
+    at += if source[at] == '\\' { 2 } else { 1 }
+  }
+
+  source.size
+}
