@@ -1,14 +1,7 @@
 # Notes
 
 ## Open questions about the spec
-- **Does "most valuable" mean at the mill, or to the owner?** It's taken to mean to the owner: after
-  defects, felling, hauling and the margin. So a log that would lose money stays in the woods.
-- **What is the buyer's margin a share of?** It's taken as a percentage of what the mills pay after
-  defects. Some appraisers take it from the costs, or from what's left after them.
-- **Which species bears the roads?** They're shared in proportion to each species' value before
-  roads. If no species has any value, none bears them. They still come off the total, and the
-  report gives them a row of their own.
-- **Which units?** The spec names none. They're inches, feet, acres, miles and dollars.
+None.
 
 ## Rules that must always hold
 1. No wood is sold twice: logs never overlap.
@@ -23,6 +16,11 @@
 10. A refusal of a tree gives its plot and its number.
 
 ## Other rules
+- The units are US ones: inches, feet, acres, miles and dollars.
+- "Most valuable" means to the owner: after defects, felling, hauling and the margin.
+- The buyer's margin is a percentage of what the mills pay after defects.
+- Roads are shared in proportion to each species' value before roads. If no species has any value,
+  none bears them. They still come off the total, and the report gives them a row of their own.
 - Diameters lie on straight lines between a taper table's points, rounded down to a tenth of an
   inch, so 24.09 meets a maximum of 24. A table that widens toward the top is refused.
 - Trim is part of a log for its fit, its small end and its defects, but not for its volume.
