@@ -31,7 +31,7 @@ None.
 - A log has the grade of its worst part.
 - At each height, the losses of the defects there add up, to at most 100%. A log's loss is the
   average of that along its length, rounded once to 0.01%, and the logs are chosen by it.
-- Defects that only add up to 100% don't have to be cut out, as a single one of 100% does.
+- Defects that only add up to 100% don't have to be cut out. A single one of 100% does.
 - Felling and hauling are charged on a log's whole volume, sound or not.
 - A species that's measured or priced must have a taper table, and names must match exactly. One
   with no price is listed with no value.
