@@ -14,6 +14,10 @@ None.
 8. Fixed plots that cover more than their stand are never valued.
 9. No stretch of a log loses more wood than it has.
 10. A refusal of a tree gives its plot and its number.
+11. With `--error`, every Estimate agrees with the appraisal to the cent, and lies from its Low to its
+    High.
+12. Roads move the range once, and never widen it.
+13. Plots that cover the whole stand have no error.
 
 ## Other rules
 - The units are US ones: inches, feet, acres, miles and dollars.
@@ -49,3 +53,19 @@ None.
 - A tree is 4.5 to 400 ft tall with a DBH of 1 to 500 in, and a log is at least 1 ft long. Other
   numbers have ranges as generous, which a refusal states. A total above about 92 quadrillion is
   refused.
+- For the sampling error, each of the n plots makes its own estimate of a row: its unrounded amount per
+  acre, times the stand's acres, or 0 if it has none. With a prism, that starts from each tree's
+  amount per acre to 13 places.
+- Error is the standard deviation of those estimates, dividing by n - 1, over the square root of n,
+  times the two-sided Student's t for n - 1 degrees of freedom, to three places however large n is.
+  For fixed plots only, it's also multiplied by the square root of the share of the stand that they
+  don't cover. It's rounded once, to a hundredth.
+- Percent, Low and High come from the rounded Error, and Plots needed from the unrounded one. In all
+  their rounding, and in a plot's value per acre, halves go up.
+- Plots needed keeps the standard deviation, and uses its own number's t and share of the stand. It's
+  at least 2, and may be fewer than were measured.
+- Low is the Estimate itself for a species that rounding has left a cent below nothing.
+- A single fixed plot that covers the whole stand has no error, and its Plots needed reads "-". Any
+  other single plot is refused with `--error`, though a refusal of the appraisal itself comes first.
+- If any one figure of `--error` is too large to hold, even a Percent or a plot's value per acre, the
+  whole run is refused.
