@@ -152,3 +152,21 @@ pub fn species_value(tables: Tables, sale: Sale, sample: Cruise, species: Str) -
 
   value
 }
+
+// Returns the chance that Student's t lies from -t to t, by its exact series.
+fn chance_within(t: F64, degrees: Int) -> F64 {
+  angle = (t / F64(degrees).sqrt()).atan()
+  is_odd = degrees % 2 == 1
+  var sum = 0.0, term = if is_odd { angle.cos() } else { 1.0 }
+  for power in degrees % 2..degrees - 1 by 2 {
+    sum += term
+    term *= angle.cos().powi(2) * F64(power + 1) / F64(power + 2)
+  }
+
+  if is_odd { (angle + angle.sin() * sum) * 2.0 / math.pi } else { angle.sin() * sum }
+}
+
+// Says whether the true two-sided t rounds to this one, at three places.
+pub fn is_t(confidence: Int, degrees: Int, t: F64) -> Bool {
+  chance_within(t - 0.0005, degrees) <= F64(confidence) / 100.0 < chance_within(t + 0.0005, degrees)
+}
