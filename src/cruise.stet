@@ -39,12 +39,20 @@ internal fn Cruise.check(self) fails OversizedPlots {
   claim succeeds == plots_fit(self)
 
   :fixed_acres(size) = @design else return
-
-  // A plot's size has two more places than the stand's.
-  room_for = @acres.units * 100 / size.units
-  if @plots.size > room_for {
+  if @plots.size > @room_for(size) {
     fail OversizedPlots { count: @plots.size, size, stand: @acres }
   }
+}
+
+// Returns how many fixed plots of this size fit in the stand.
+internal fn Cruise.room_for(self, size: PlotAcres) -> Int { @area() / size.units }
+
+// Returns the stand's area in the units of a plot's size, which has two more places.
+internal fn Cruise.area(self) -> Int { @acres.units * 100 }
+
+// Returns true if fixed plots cover exactly the whole stand.
+internal fn Cruise.is_full_tally(self) -> Bool {
+  @design is :fixed_acres(size) and @area() % size.units == 0 and @plots.size == @room_for(size)
 }
 
 // An estimate for the whole stand, of dollars, volume or trees.
@@ -88,14 +96,18 @@ internal fn Cruise.scale_up(self, sum: Integer) -> Total fails TooLarge {
   claim if 0 <= exact <= Int.max_value() * divisor { succeeds }
   claim succeeds == (Int.min_value() <= over_the_stand(self, sum.value()) <= Int.max_value())
 
-  // This takes a plot's sum to whole units per acre, so the acres' two places are the Total's.
-  plot = match @design {
+  // The acres' two places are the Total's.
+  plot = @design.divisor()
+  hundredths = divide(sum.mul_int(@acres.units), Integer.from_int(plot).mul_int(@plots.size))
+  Total.units(hundredths.to_int() else fail TooLarge {})
+}
+
+// Returns what takes the sum of a plot's weights to whole units per acre.
+internal fn Design.divisor(self) -> Int {
+  match self {
     :fixed_acres(size) => size.units * 100
     :prism(_) => 10_000_000_000_000
   }
-
-  hundredths = divide(sum.mul_int(@acres.units), Integer.from_int(plot).mul_int(@plots.size))
-  Total.units(hundredths.to_int() else fail TooLarge {})
 }
 
 fn divide(dividend: Integer, divisor: Integer) -> Integer {
