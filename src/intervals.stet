@@ -1,0 +1,65 @@
+// The range that the sample allows around one of the appraisal's figures.
+import big { Integer }
+import ./cruise { Cruise, TooLarge, Total }
+import ./spread { Goal, PlotsNeeded, Spread }
+
+pub type ErrorPercent = Decimal(1)
+
+pub data Interval {
+  estimate: Total,
+  error: Total,
+  percent: ErrorPercent?,  // of the estimate, or none if that's 0 or less
+  low: Total,
+  high: Total,
+  plots_needed: PlotsNeeded?,  // none if there's no percent, or just one plot
+}
+
+// Returns the interval around `estimate`. The `sums` are its plots', as `Spread.new` takes them.
+pub fn around(sample: Cruise, goal: Goal, sums: [Integer], estimate: Total) -> Interval {
+  error: Total = if sample.is_full_tally() {
+    0
+  } else {
+    Spread.new(sample, sums).error(sample, goal.confidence)
+  }
+
+  Interval {
+    estimate,
+    error,
+    percent: percent_of(error, estimate),
+    // Rounding its lines can leave a species a cent below nothing.
+    low: if estimate > error { estimate - error } else { min(estimate, 0) },
+    high: estimate.checked_add(error) else fail TooLarge {},
+    plots_needed: plots_needed(sample, goal, sums, estimate),
+  }
+}
+
+// Moves the interval from `before` the roads down by their cost, which no plot could change.
+pub fn less_roads(
+  sample: Cruise,
+  goal: Goal,
+  sums: [Integer],
+  before: Interval,
+  roads: Total,
+) -> Interval {
+  estimate = before.estimate - roads
+  Interval {
+    estimate,
+    error: before.error,
+    percent: percent_of(before.error, estimate),
+    low: before.low - roads,
+    high: before.high - roads,
+    plots_needed: plots_needed(sample, goal, sums, estimate),
+  }
+}
+
+fn percent_of(error: Total, estimate: Total) -> ErrorPercent? fails TooLarge {
+  if estimate <= 0 { return none }
+
+  ErrorPercent(100).mul_div(error.units, estimate.units, :half_up) else fail TooLarge {}
+}
+
+fn plots_needed(sample: Cruise, goal: Goal, sums: [Integer], estimate: Total) -> PlotsNeeded? {
+  if estimate <= 0 or sample.plots.size == 1 { return none }
+
+  Spread.new(sample, sums).plots_needed(sample, goal, estimate)
+}
