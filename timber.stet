@@ -4,10 +4,14 @@ pub module
 
 import ./src/appraisal
 import ./src/cruise
+import ./src/intervals
 import ./src/logs
 import ./src/market
+import ./src/reliability
+import ./src/spread
 import ./src/statements
 import ./src/stems
+import ./src/student
 import ./src/taper
 import ./src/units
 import ./src/volumes
@@ -18,6 +22,16 @@ pub fn appraise(tables: Tables, sale: Sale, sample: Cruise) -> Appraisal
   claim same as appraisal.appraise
 
   appraisal.appraise(tables, sale, sample)
+}
+
+// Returns the same appraisal, with how far the sample lets its figures be trusted.
+pub fn appraise_with_error(
+  tables: Tables,
+  sale: Sale,
+  sample: Cruise,
+  goal: Goal = Goal {},
+) -> Reliability fails OversizedPlots | Mismatch | BadTree | TooLarge | TooFewPlots {
+  reliability.appraise_with_error(tables, sale, sample, goal)
 }
 
 // Returns every measured tree with its most valuable logs, in the cruise's order.
@@ -66,6 +80,18 @@ pub type CutTree = appraisal.CutTree
 pub type Log = logs.Log
 pub type Account = logs.Account
 
+// The sampling error
+pub type Goal = spread.Goal
+pub type Confidence = student.Confidence
+pub type Target = spread.Target
+pub type Reliability = reliability.Reliability
+pub type ProductInterval = reliability.ProductInterval
+pub type SpeciesInterval = reliability.SpeciesInterval
+pub type PlotValue = reliability.PlotValue
+pub type Interval = intervals.Interval
+pub type ErrorPercent = intervals.ErrorPercent
+pub type PlotsNeeded = spread.PlotsNeeded
+
 // The refusals
 pub type OversizedPlots = cruise.OversizedPlots
 pub type Mismatch = market.Mismatch
@@ -73,6 +99,7 @@ pub type BadTree = appraisal.BadTree
 pub type TreeProblem = appraisal.TreeProblem
 pub type OffTable = logs.OffTable
 pub type TooLarge = cruise.TooLarge
+pub type TooFewPlots = reliability.TooFewPlots
 
 // The measures
 pub type Feet = units.Feet

@@ -161,7 +161,11 @@ pub fn appraise(tables: Tables, sale: Sale, sample: Cruise) -> Appraisal {
     statements.are_fair_shares(result.species.map(each => each.money), road_costs)
   }
 
-  cut = cut_sample(tables, sale, sample)
+  appraise_cut(tables, sale, sample, cut_sample(tables, sale, sample))
+}
+
+// Does the rest of `appraise`, for a caller that needs the logs too. Cutting them is the slow part.
+internal fn appraise_cut(tables: Tables, sale: Sale, sample: Cruise, cut: [CutTree]) -> Appraisal {
   by_species = cut.group_by(tree => tree.species)
   names = names_in(by_species)
   roads = sale.roads.values().sum(cost => Usd(cost))

@@ -2,7 +2,7 @@
 import big { Integer }
 import json { Json }
 import ./stems { Tree }
-import ./units { Amount, Dbh }
+import ./units { Amount, Dbh, Usd }
 
 pub type Acres = Decimal(2) where 0 < it <= 1_000_000
 pub type PlotAcres = Decimal(4) where 0 < it <= 1_000_000
@@ -100,6 +100,12 @@ internal fn Cruise.scale_up(self, sum: Integer) -> Total fails TooLarge {
   plot = @design.divisor()
   hundredths = divide(sum.mul_int(@acres.units), Integer.from_int(plot).mul_int(@plots.size))
   Total.units(hundredths.to_int() else fail TooLarge {})
+}
+
+// Takes the sum of what the dollars of one plot's trees weigh, and returns its value per acre.
+internal fn Design.per_acre(self, sum: Integer) -> Usd fails TooLarge {
+  cents = divide(sum.mul_int(100), Integer.from_int(@divisor()))
+  Usd.units(cents.to_int() else fail TooLarge {})
 }
 
 // Returns what takes the sum of a plot's weights to whole units per acre.

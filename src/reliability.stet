@@ -1,0 +1,130 @@
+// The entry point that says how far the sample lets an appraisal be trusted.
+import big { Integer }
+import ./appraisal { Appraisal, CutTree, ProductVolume }
+import ./cruise { Cruise, TooLarge, Total }
+import ./intervals { Interval }
+import ./market { Sale, Tables }
+import ./spread { Goal }
+import ./statements { Statement }
+import ./units { Amount, Usd }
+import ./volumes { Unit }
+
+pub data Reliability {
+  appraisal: Appraisal,
+  products: List<ProductInterval>,  // each one that has a log, in the sale's order
+  species: List<SpeciesInterval>,   // as in the appraisal
+  before_roads: Interval,
+  standing_value: Interval,
+  plots: List<PlotValue>,  // all of them, in the cruise's order
+}
+
+// The sound volume is of all the species.
+pub data ProductInterval { product: Text, unit: Unit, volume: Interval }
+
+pub data SpeciesInterval { name: Text, before_roads: Interval }
+
+// The value is before roads.
+pub data PlotValue { name: Text, trees: Int, per_acre: Usd }
+
+// A single plot that leaves some of the stand out says nothing of how the rest differs.
+pub data TooFewPlots {}
+
+TooFewPlots is Shown {
+  fn text(self) -> Text { "two plots are needed to work out the sampling error" }
+}
+
+// Returns the appraisal, with the sampling error of its figures.
+pub fn appraise_with_error(tables: Tables, sale: Sale, sample: Cruise, goal: Goal) -> Reliability {
+  cut = appraisal.cut_sample(tables, sale, sample)
+  found = appraisal.appraise_cut(tables, sale, sample, cut)
+  if sample.plots.size == 1 and not sample.is_full_tally() { fail TooFewPlots {} }
+
+  by_plot = sums_by_plot(sample, cut, value_of)
+  sums = by_plot.values()
+  before_roads = intervals.around(sample, goal, sums, value_before_roads(found.total))
+  roads = Total.units(found.total.roads.units)
+  Reliability {
+    products: product_intervals(sale, sample, goal, cut, found),
+    species: species_intervals(sample, goal, cut, found),
+    before_roads,
+    standing_value: intervals.less_roads(sample, goal, sums, before_roads, roads),
+    plots: sample.plots.map((name, trees) => PlotValue {
+      name,
+      trees: trees.size,
+      per_acre: if by_plot.get(name) is some(sum) { sample.design.per_acre(sum) } else { 0 },
+    }),
+    appraisal: found,
+  }
+}
+
+fn product_intervals(
+  sale: Sale,
+  sample: Cruise,
+  goal: Goal,
+  cut: [CutTree],
+  found: Appraisal,
+) -> List<ProductInterval> {
+  lines = found.species.flat_map(each => each.volumes)
+  var rows = List<ProductInterval>()
+  for product, _ in sale.products {
+    own = lines.filter(line => line.product == product)
+    if own.is_empty() { continue }
+
+    sums = sums_by_plot(sample, cut, tree => volume_of(tree, product)).values()
+    volume = intervals.around(sample, goal, sums, total_volume(own))
+    rows.push(ProductInterval { product, unit: own[0].unit, volume })
+  }
+
+  rows
+}
+
+fn species_intervals(
+  sample: Cruise,
+  goal: Goal,
+  cut: [CutTree],
+  found: Appraisal,
+) -> List<SpeciesInterval> {
+  by_species = cut.group_by(tree => tree.species)
+  found.species.map(each => {
+    sums = sums_by_plot(sample, by_species[each.name], value_of).values()
+    SpeciesInterval {
+      name: each.name,
+      before_roads: intervals.around(sample, goal, sums, value_before_roads(each.money)),
+    }
+  })
+}
+
+// Adds up what these trees weigh, by their plot's name. A plot that has none of the amount is left
+// out, so that a rare species doesn't cost a pass over every plot.
+fn sums_by_plot(
+  sample: Cruise,
+  trees: [CutTree],
+  amount_of: fn(CutTree) -> Amount,
+) -> Map<Text, Integer> {
+  var sums = Map<Text, Integer>()
+  for tree in trees {
+    amount = amount_of(tree)
+    if amount == 0 { continue }
+
+    edit sum = sums.get_or_insert(tree.plot, Integer.from_int(0))
+    sum = sum.add(sample.design.weigh(amount, tree.dbh))
+  }
+
+  sums
+}
+
+fn value_of(tree: CutTree) -> Amount { tree.logs.sum(log => log.value()) }
+
+fn volume_of(tree: CutTree, product: Str) -> Amount {
+  tree.logs.sum(log => if log.product == product { log.volume } else { 0 })
+}
+
+fn value_before_roads(money: Statement) -> Total {
+  Total.units(Statement { ..money, roads: 0 }.value().units)
+}
+
+fn total_volume(lines: [ProductVolume]) -> Total fails TooLarge {
+  var total: Total = 0
+  for line in lines { total = total.checked_add(line.volume) else fail TooLarge {} }
+  total
+}
