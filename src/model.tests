@@ -170,3 +170,32 @@ fn chance_within(t: F64, degrees: Int) -> F64 {
 pub fn is_t(confidence: Int, degrees: Int, t: F64) -> Bool {
   chance_within(t - 0.0005, degrees) <= F64(confidence) / 100.0 < chance_within(t + 0.0005, degrees)
 }
+
+fn t_for(confidence: Int, degrees: Int) -> F64 {
+  thousandths = 100_000.partition_point(at => {
+    chance_within((F64(at) + 0.5) / 1000.0, degrees) <= F64(confidence) / 100.0
+  })
+
+  F64(thousandths) / 1000.0
+}
+
+// Takes each plot's own estimate, and returns the unrounded error that `count` such plots would
+// have.
+pub fn error_with(sample: Cruise, confidence: Int, estimates: [F64], count: Int) -> F64 {
+  mean = estimates.sum() / F64(estimates.size)
+  deviation = (estimates.sum(each => (each - mean).powi(2)) / F64(estimates.size - 1)).sqrt()
+  uncovered = match sample.design {
+    :fixed_acres(size) => 1.0 - F64(size * count) / F64(sample.acres)
+    :prism(_) => 1.0
+  }
+
+  deviation / F64(count).sqrt() * t_for(confidence, count - 1) * uncovered.sqrt()
+}
+
+// Returns the most plots that may be called for.
+pub fn most_plots(sample: Cruise) -> Int {
+  :fixed_acres(size) = sample.design else return 10_000
+  var count = 10_000
+  while F64(size * count) > F64(sample.acres) { count -= 1 }
+  count
+}
