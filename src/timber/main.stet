@@ -3,19 +3,32 @@ import cli
 import io
 import json { Json }
 import system
-import timber { BadTree, Cruise, OversizedPlots, Sale, Tables }
+import timber {
+  BadTree, Confidence, Cruise, Goal, OversizedPlots, Sale, Tables, Target, TooFewPlots,
+}
 import ./refusals
 import ./report
 
 // Values standing timber from sample plots.
 data Options {
-  tables: cli.File,  // taper and log volume tables
-  sale: cli.File,    // products, mill prices and costs
-  cruise: cli.File,  // the plots and their trees
-  logs: Bool,        // list each measured tree's logs, in place of the appraisal
+  tables: cli.File,         // taper and log volume tables
+  sale: cli.File,           // products, mill prices and costs
+  cruise: cli.File,         // the plots and their trees
+  logs: Bool,               // list each measured tree's logs, in place of the appraisal
+  error: Bool,              // follow the appraisal with its sampling error, and each plot's value
+  confidence: Confidence?,  // for --error: 80, 90, 95 or 99 percent, by default 90
+  target: Target?,          // for --error: the percent error to accept, by default 10
 }
+  where not (error and logs), "--error can't be used with --logs",
+    error or confidence is none, "--confidence needs --error",
+    error or target is none, "--target needs --error"
 
 Options is cli.Cli { tables as "TABLES", sale as "SALE", cruise as "CRUISE" }
+
+fn Options.goal(self) -> Goal {
+  usual = Goal {}
+  Goal { confidence: @confidence else usual.confidence, target: @target else usual.target }
+}
 
 data Failure { exit_code: u8, message: Text }
 
@@ -27,9 +40,14 @@ fn load<T: Json + Owned>(file: cli.File) -> T {
   }
 }
 
-fn report_on(tables: Tables, sale: Sale, sample: Cruise, lists_logs: Bool) -> Text {
-  if lists_logs {
+fn report_on(tables: Tables, sale: Sale, sample: Cruise, options: Options) -> Text {
+  if options.logs {
     return report.of_logs(timber.cut_sample(tables, sale, sample))
+  }
+
+  if options.error {
+    goal = options.goal()
+    return report.of_reliability(timber.appraise_with_error(tables, sale, sample, goal), goal)
   }
 
   report.of_appraisal(timber.appraise(tables, sale, sample))
@@ -39,9 +57,9 @@ fn run(options: Options) {
   tables = load<Tables>(options.tables)
   sale = load<Sale>(options.sale)
   sample = load<Cruise>(options.cruise)
-  output = report_on(tables, sale, sample, options.logs) catch e {
+  output = report_on(tables, sale, sample, options) catch e {
     message = match e {
-      BadTree(_) | OversizedPlots(_) => "{options.cruise.path()}: {e}"
+      BadTree(_) | OversizedPlots(_) | TooFewPlots(_) => "{options.cruise.path()}: {e}"
       else => "{e}"
     }
 

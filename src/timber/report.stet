@@ -1,5 +1,5 @@
 // Lays out the library's answers as plain-text tables.
-import timber { Appraisal, CutTree, Log, Statement, Usd }
+import timber { Appraisal, CutTree, Goal, Interval, Log, PlotValue, Reliability, Statement, Usd }
 import unicode { Align }
 
 // Returns a table of the stand's trees and volumes, and then one of its money.
@@ -49,6 +49,54 @@ fn money_row(label: Str, money: Statement) -> List<Text> {
     money.value(),
   ]
   [Text(label)] + amounts.map(amount => amount.text().with_commas())
+}
+
+// Returns the usual report, then a table of its sampling errors, and then one of the plots.
+pub fn of_reliability(found: Reliability, goal: Goal) -> Text {
+  "{of_appraisal(found.appraisal)}\n{error_table(found, goal)}\n{plot_table(found.plots)}"
+}
+
+fn error_table(found: Reliability, goal: Goal) -> Text {
+  var rows: List<List<Text>> = [
+    ["Volume or dollars", "Estimate", "Error", "Percent", "Low", "High", "Plots needed"],
+  ]
+  for each in found.products {
+    rows.push(error_row("{each.product} ({each.unit.label})", each.volume))
+  }
+
+  for each in found.species { rows.push(error_row(each.name, each.before_roads)) }
+  rows.push(error_row("Before roads", found.before_roads))
+  rows.push(error_row("Standing value", found.standing_value))
+
+  plots = found.plots.size.with_noun("plot")
+  target = goal.target.text().without_trailing_zeros()
+  "Sampling error at {goal.confidence}% confidence, from {plots}, with a target of {target}%\n"
+    + unicode.format_table(rows, [Align.left] + List.filled(6, Align.right))
+}
+
+fn error_row(label: Str, interval: Interval) -> List<Text> {
+  [
+    label,
+    interval.estimate.text().with_commas(),
+    interval.error.text().with_commas(),
+    if interval.percent is some(percent) { percent.text().with_commas() } else { "-" },
+    interval.low.text().with_commas(),
+    interval.high.text().with_commas(),
+    match interval.plots_needed {
+      some(:plots(count)) => count.with_commas()
+      some(:too_many) => "too many"
+      none => "-"
+    },
+  ]
+}
+
+fn plot_table(plots: [PlotValue]) -> Text {
+  var rows: List<List<Text>> = [["Plot", "Trees", "Dollars per acre before roads"]]
+  for plot in plots {
+    rows.push([plot.name, plot.trees.with_commas(), plot.per_acre.text().with_commas()])
+  }
+
+  unicode.format_table(rows, [:left, :right, :right])
 }
 
 // Returns a line for each log of each measured tree, for checking in the woods.
