@@ -31,6 +31,8 @@ pub fn appraise_with_error(
   sample: Cruise,
   goal: Goal = Goal {},
 ) -> Reliability fails OversizedPlots | Mismatch | BadTree | TooLarge | TooFewPlots {
+  claim same as reliability.appraise_with_error
+
   reliability.appraise_with_error(tables, sale, sample, goal)
 }
 

@@ -166,6 +166,8 @@ pub fn appraise(tables: Tables, sale: Sale, sample: Cruise) -> Appraisal {
 
 // Does the rest of `appraise`, for a caller that needs the logs too. Cutting them is the slow part.
 internal fn appraise_cut(tables: Tables, sale: Sale, sample: Cruise, cut: [CutTree]) -> Appraisal {
+  claim if succeeds { are_names(cut, result.species.map(each => each.name)) }
+
   by_species = cut.group_by(tree => tree.species)
   names = names_in(by_species)
   roads = sale.roads.values().sum(cost => Usd(cost))

@@ -52,6 +52,8 @@ internal fn Cruise.area(self) -> Int { @acres.units * 100 }
 
 // Returns true if fixed plots cover exactly the whole stand.
 internal fn Cruise.is_full_tally(self) -> Bool {
+  claim result == covers_the_stand(self)
+
   @design is :fixed_acres(size) and @area() % size.units == 0 and @plots.size == @room_for(size)
 }
 
@@ -127,6 +129,10 @@ fn divide(dividend: Integer, divisor: Integer) -> Integer {
 pub spec fn plots_fit(sample: Cruise) -> Bool {
   sample.design is not :fixed_acres(size)
     or sample.plots.size * size.units <= sample.acres.units * 100
+}
+
+pub spec fn covers_the_stand(sample: Cruise) -> Bool {
+  sample.design is :fixed_acres(size) and sample.plots.size * size.units == sample.acres.units * 100
 }
 
 // A fixed plot's trees all count alike. A prism's tree is multiplied by the factor, over its basal

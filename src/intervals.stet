@@ -16,6 +16,9 @@ pub data Interval {
 
 // Returns the interval around `estimate`. The `sums` are its plots', as `Spread.new` takes them.
 pub fn around(sample: Cruise, goal: Goal, sums: [Integer], estimate: Total) -> Interval {
+  claim if succeeds { result.estimate == estimate and is_range(result) }
+  claim if succeeds { is_harmless(sample, result) }
+
   error: Total = if sample.is_full_tally() {
     0
   } else {
@@ -41,6 +44,9 @@ pub fn less_roads(
   before: Interval,
   roads: Total,
 ) -> Interval {
+  claim if succeeds { is_moved(before, roads.units, result) }
+  claim if succeeds and is_harmless(sample, before) { is_harmless(sample, result) }
+
   estimate = before.estimate - roads
   Interval {
     estimate,
@@ -62,4 +68,29 @@ fn plots_needed(sample: Cruise, goal: Goal, sums: [Integer], estimate: Total) ->
   if estimate <= 0 or sample.plots.size == 1 { return none }
 
   Spread.new(sample, sums).plots_needed(sample, goal, estimate)
+}
+
+// Says that the range is the estimate give or take the error, where the low stops at 0, but is
+// never above the estimate.
+pub spec fn is_range(interval: Interval) -> Bool {
+  (estimate, error) = (interval.estimate.units, interval.error.units)
+  interval.high.units == estimate + error
+    and interval.low.units == min(max(estimate - error, 0), estimate)
+}
+
+// Says that the roads come off the estimate and off each end once, and leave the error alone.
+pub spec fn is_moved(before: Interval, roads: Int, after: Interval) -> Bool {
+  after.error == before.error
+    and after.estimate.units == before.estimate.units - roads
+    and after.low.units == before.low.units - roads
+    and after.high.units == before.high.units - roads
+}
+
+// Says that the range holds its estimate, that a stand that was wholly measured has no error, and
+// that the plots needed could be measured.
+pub spec fn is_harmless(sample: Cruise, interval: Interval) -> Bool {
+  interval.low <= interval.estimate <= interval.high
+    and (not cruise.covers_the_stand(sample)
+      or (interval.error == 0 and interval.low == interval.high))
+    and (interval.plots_needed is not some(needed) or spread.can_be_measured(sample, needed))
 }

@@ -35,6 +35,44 @@ TooFewPlots is Shown {
 
 // Returns the appraisal, with the sampling error of its figures.
 pub fn appraise_with_error(tables: Tables, sale: Sale, sample: Cruise, goal: Goal) -> Reliability {
+  // The appraisal is the usual one, so whatever `appraise` refuses is refused here too.
+  claim if succeeds {
+    appraisal.appraise(tables, sale, sample) returns usual and result.appraisal == usual
+  }
+
+  // Every estimate is the appraisal's, to the cent, with its error on either side.
+  claim if succeeds {
+    are_product_rows(sale.products.keys(), result.appraisal, result.products)
+  }
+
+  claim if succeeds { are_species_rows(result.appraisal, result.species) }
+  claim if succeeds {
+    is_around(result.before_roads, statements.before_roads(result.appraisal.total))
+  }
+
+  // Each road cost moves the range once, and doesn't widen it.
+  spec road_costs = sale.roads.values().sum(cost => cost.units)
+  claim if succeeds {
+    intervals.is_moved(result.before_roads, road_costs, result.standing_value)
+  }
+
+  claim if succeeds {
+    result.standing_value.estimate.units == result.appraisal.total.value().units
+  }
+
+  // No row's range misses its estimate, and plots that cover the whole stand have no error.
+  claim if succeeds {
+    (every row in result.products { intervals.is_harmless(sample, row.volume) })
+      and (every row in result.species { intervals.is_harmless(sample, row.before_roads) })
+      and intervals.is_harmless(sample, result.before_roads)
+      and intervals.is_harmless(sample, result.standing_value)
+  }
+
+  // A single plot is refused unless it's the whole stand, and no other cruise has too few.
+  spec is_too_few = sample.plots.size == 1 and not cruise.covers_the_stand(sample)
+  claim if is_too_few { fails }
+  claim if not is_too_few { never (fails TooFewPlots) }
+
   cut = appraisal.cut_sample(tables, sale, sample)
   found = appraisal.appraise_cut(tables, sale, sample, cut)
   if sample.plots.size == 1 and not sample.is_full_tally() { fail TooFewPlots {} }
@@ -64,9 +102,17 @@ fn product_intervals(
   cut: [CutTree],
   found: Appraisal,
 ) -> List<ProductInterval> {
+  claim if succeeds { are_product_rows(sale.products.keys(), found, result) }
+  claim if succeeds {
+    every row in result { intervals.is_harmless(sample, row.volume) }
+  }
+
   lines = found.species.flat_map(each => each.volumes)
   var rows = List<ProductInterval>()
-  for product, _ in sale.products {
+  products = sale.products.keys()
+  for at, product in products {
+    invariant are_product_rows(products[..at], found, rows)
+
     own = lines.filter(line => line.product == product)
     if own.is_empty() { continue }
 
@@ -84,6 +130,11 @@ fn species_intervals(
   cut: [CutTree],
   found: Appraisal,
 ) -> List<SpeciesInterval> {
+  claim if succeeds { are_species_rows(found, result) }
+  claim if succeeds {
+    every row in result { intervals.is_harmless(sample, row.before_roads) }
+  }
+
   by_species = cut.group_by(tree => tree.species)
   found.species.map(each => {
     sums = sums_by_plot(sample, by_species[each.name], value_of).values()
@@ -124,7 +175,33 @@ fn value_before_roads(money: Statement) -> Total {
 }
 
 fn total_volume(lines: [ProductVolume]) -> Total fails TooLarge {
+  claim if succeeds { result.units == lines.sum(line => line.volume.units) }
+
   var total: Total = 0
   for line in lines { total = total.checked_add(line.volume) else fail TooLarge {} }
   total
+}
+
+// Says that there's a row for each of these products that the appraisal has a volume of, in order,
+// and that its estimate is those volumes added up.
+spec fn are_product_rows(products: [Text], found: Appraisal, rows: [ProductInterval]) -> Bool {
+  rows.map(row => row.product) == products.filter(name => lines_of(found, name).size > 0)
+    and every row in rows {
+      is_around(row.volume, lines_of(found, row.product).sum(line => line.volume.units))
+    }
+}
+
+spec fn lines_of(found: Appraisal, product: Str) -> [ProductVolume] {
+  found.species.flat_map(each => each.volumes).filter(line => line.product == product)
+}
+
+spec fn are_species_rows(found: Appraisal, rows: [SpeciesInterval]) -> Bool {
+  rows.size == found.species.size and every i in 0..rows.size {
+    rows[i].name == found.species[i].name
+      and is_around(rows[i].before_roads, statements.before_roads(found.species[i].money))
+  }
+}
+
+spec fn is_around(interval: Interval, hundredths: Int) -> Bool {
+  interval.estimate.units == hundredths and intervals.is_range(interval)
 }

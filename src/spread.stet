@@ -49,6 +49,8 @@ pub fn Spread.new(sample: Cruise, sums: [Integer]) -> Spread {
 
 // Returns the error of the plots that were measured, with a half going up.
 pub fn Spread.error(self, sample: Cruise, confidence: Confidence) -> Total fails TooLarge {
+  claim if succeeds { result >= 0 }
+
   doubled = @squared_error(sample, confidence, sample.plots.size).times(4, 1)
   whole = doubled.numerator.div_rounded(doubled.denominator, :down)
     else panic("there are two plots or more")
@@ -61,6 +63,7 @@ pub fn Spread.error(self, sample: Cruise, confidence: Confidence) -> Total fails
 // Returns the fewest plots whose unrounded error would meet the target.
 pub fn Spread.plots_needed(self, sample: Cruise, goal: Goal, estimate: Total) -> PlotsNeeded {
   require estimate > 0
+  claim can_be_measured(sample, result)
 
   most = match sample.design {
     :fixed_acres(size) => min(sample.room_for(size), most_plots)
@@ -90,4 +93,12 @@ fn Spread.squared_error(self, sample: Cruise, confidence: Confidence, count: Int
     :fixed_acres(size) => squared.times(sample.area() - count * size.units, sample.area())
     :prism(_) => squared
   }
+}
+
+// Says that the forester isn't sent out for too few plots to have an error, for more than 10,000 or
+// for more than the stand has room for.
+pub spec fn can_be_measured(sample: Cruise, needed: PlotsNeeded) -> Bool {
+  :plots(count) = needed else return true
+  2 <= count <= 10_000
+    and (sample.design is not :fixed_acres(size) or count * size.units <= sample.acres.units * 100)
 }
