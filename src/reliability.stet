@@ -77,7 +77,7 @@ pub fn appraise_with_error(tables: Tables, sale: Sale, sample: Cruise, goal: Goa
   found = appraisal.appraise_cut(tables, sale, sample, cut)
   if sample.plots.size == 1 and not sample.is_full_tally() { fail TooFewPlots {} }
 
-  by_plot = sums_by_plot(sample, cut, value_of)
+  by_plot = values_by_plot(sample, cut)
   sums = by_plot.values()
   before_roads = intervals.around(sample, goal, sums, value_before_roads(found.total))
   roads = Total.units(found.total.roads.units)
@@ -108,16 +108,16 @@ fn product_intervals(
   }
 
   lines = found.species.flat_map(each => each.volumes)
-  var rows = List<ProductInterval>()
+  by_product = volumes_by_product(sample, cut)
   products = sale.products.keys()
+  var rows = List<ProductInterval>()
   for at, product in products {
     invariant are_product_rows(products[..at], found, rows)
 
     own = lines.filter(line => line.product == product)
     if own.is_empty() { continue }
 
-    sums = sums_by_plot(sample, cut, tree => volume_of(tree, product)).values()
-    volume = intervals.around(sample, goal, sums, total_volume(own))
+    volume = intervals.around(sample, goal, by_product[product].values(), total_volume(own))
     rows.push(ProductInterval { product, unit: own[0].unit, volume })
   }
 
@@ -137,7 +137,7 @@ fn species_intervals(
 
   by_species = cut.group_by(tree => tree.species)
   found.species.map(each => {
-    sums = sums_by_plot(sample, by_species[each.name], value_of).values()
+    sums = values_by_plot(sample, by_species[each.name]).values()
     SpeciesInterval {
       name: each.name,
       before_roads: intervals.around(sample, goal, sums, value_before_roads(each.money)),
@@ -145,29 +145,34 @@ fn species_intervals(
   })
 }
 
-// Adds up what these trees weigh, by their plot's name. A plot that has none of the amount is left
-// out, so that a rare species doesn't cost a pass over every plot.
-fn sums_by_plot(
-  sample: Cruise,
-  trees: [CutTree],
-  amount_of: fn(CutTree) -> Amount,
-) -> Map<Text, Integer> {
-  var sums = Map<Text, Integer>()
-  for tree in trees {
-    amount = amount_of(tree)
-    if amount == 0 { continue }
+// What the trees of each plot weigh, by the plot's name. A plot with none of them is left out, so
+// that a rare species or product doesn't cost a pass over every plot.
+type PlotSums = Map<Text, Integer>
 
-    edit sum = sums.get_or_insert(tree.plot, Integer.from_int(0))
-    sum = sum.add(sample.design.weigh(amount, tree.dbh))
+fn add_tree(edit sums: PlotSums, sample: Cruise, tree: CutTree, amount: Amount) {
+  edit sum = sums.get_or_insert(tree.plot, Integer.from_int(0))
+  sum = sum.add(sample.design.weigh(amount, tree.dbh))
+}
+
+fn values_by_plot(sample: Cruise, trees: [CutTree]) -> PlotSums {
+  var sums: PlotSums = Map()
+  for tree in trees {
+    add_tree(edit sums, sample, tree, tree.logs.sum(log => log.value()))
   }
 
   sums
 }
 
-fn value_of(tree: CutTree) -> Amount { tree.logs.sum(log => log.value()) }
+fn volumes_by_product(sample: Cruise, trees: [CutTree]) -> Map<Text, PlotSums> {
+  var by_product = Map<Text, PlotSums>()
+  for tree in trees {
+    for product, own in tree.logs.group_by(log => log.product) {
+      edit sums = by_product.get_or_insert(product, Map())
+      add_tree(edit sums, sample, tree, own.sum(log => log.volume))
+    }
+  }
 
-fn volume_of(tree: CutTree, product: Str) -> Amount {
-  tree.logs.sum(log => if log.product == product { log.volume } else { 0 })
+  by_product
 }
 
 fn value_before_roads(money: Statement) -> Total {
