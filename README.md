@@ -22,6 +22,46 @@ position in brackets counts from 0.
     timber: cruise.json: plot north 2, tree 2: defect 1, loss, line 9: must be 0 to 100
     timber: sale.json: "products.sawlog.min_diameter, line 14": must be 0 to 2000
 
+## How far the sample can be trusted
+
+    tmp/timber --error example/tables.json example/sale.json example/cruise.json
+
+This prints the usual report, and then two more tables. The example's $55,412.58 turns out to be give
+or take $63,744.47, and it would take 261 plots to bring that down to 10%.
+
+    Sampling error at 90% confidence, from 4 plots, with a target of 10%
+    Volume or dollars      Estimate       Error  Percent        Low        High  Plots needed
+    veneer (board feet)   17,840.36   25,681.34    144.0       0.00   43,521.70           408
+    sawlog (board feet)  113,438.60  115,513.78    101.8       0.00  228,952.38           205
+    pulp (cords)              55.35       67.02    121.1       0.00      122.37           289
+    red oak               22,072.69   23,223.88    105.2       0.00   45,296.57           219
+    sugar maple           29,677.80   53,227.94    179.4       0.00   82,905.74           631
+    white pine             6,412.09    9,492.27    148.0       0.00   15,904.36           431
+    Before roads          58,162.58   63,744.47    109.6       0.00  121,907.05           237
+    Standing value        55,412.58   63,744.47    115.0  -2,750.00  119,157.05           261
+
+    Plot  Trees  Dollars per acre before roads
+    1         3                       2,701.43
+    2         0                           0.00
+    3         3                       3,628.25
+    4         2                         828.79
+
+**The error covers only where the plots happened to fall.** It doesn't cover wrong measurements,
+tables or prices, and it's rough with few plots.
+
+- `--confidence` is 80, 90, 95 or 99, by default 90. `--target` is the error that you'd accept, from
+  1 to 100 percent, to a tenth, by default 10. Both need `--error`, which can't go with `--logs`.
+- A product's row is its sound volume over all species, and a species' row is its dollars before roads.
+- Error is Student's t times the standard error of the plots' own estimates. With fixed plots, it
+  shrinks as they cover more of the stand. [NOTES.md](NOTES.md) has the arithmetic.
+- Low and High are Estimate minus and plus Error, and Low stops at 0. "Standing value" is "Before
+  roads" less the roads, so it can go below that.
+- Plots needed is the fewest plots in all that would meet the target, if they varied as much as these.
+  It reads "too many" if that's over 10,000, or more fixed plots than fit in the stand. It and
+  Percent read "-" where Estimate is 0 or less.
+- A single plot has no spread, so it's refused with exit 1, unless it's a fixed plot that covers the
+  whole stand.
+
 ## The three files
 
 Diameters are in inches, and heights and lengths in feet, all to a tenth. A field marked ? is
@@ -71,10 +111,16 @@ Both fail with `OversizedPlots` if the plots cover more than the stand, however 
       for species in found.species { Console.print("{species.name}: {species.money.value()}") }
     }
 
+`appraise_with_error` takes the same three, and optionally a `Goal { confidence: 95, target: 20 }`. It
+returns the appraisal with all the figures of `--error`. It fails as `appraise` does, with
+`TooFewPlots` for a single plot that isn't the whole stand, and with `TooLarge` for any figure that
+can't be held.
+
 ## What's proved
 
 The proofs start at the `Tables`, `Sale` and `Cruise` that a caller passes, and stop at what
-`cut_sample` and `appraise` return. Their terms are in src/rules.stet and src/appraisal_terms.stet.
+`cut_sample`, `appraise` and `appraise_with_error` return. Their terms are in src/rules.stet,
+src/appraisal_terms.stet, src/reliability.stet and src/intervals.stet.
 
 Of `cut_sample`, whose logs `appraise` and `--logs` both use:
 - Each measured tree comes back once, in the cruise's order.
@@ -103,6 +149,19 @@ Of `appraise`, whenever it gives an answer:
   total has the roads.
 - Each of the total's lines before roads is the sum of the species' lines, to the cent.
 
+Of `appraise_with_error`, whenever it gives an answer:
+- Its appraisal is the one that `appraise` gives, so it refuses whatever that does.
+- There's a row for each of the appraisal's products and species, in order. Every Estimate agrees with
+  the appraisal to the cent, and lies from its Low to its High.
+- Before roads, Low and High are Estimate minus and plus Error, except that Low stops at 0 and is never
+  above Estimate. The size of the Error itself is only tested.
+- "Standing value" has the Error of "Before roads", and its Estimate, Low and High less each road cost
+  once. So roads never widen the range.
+- Fixed plots that cover the whole stand have no error, in any row.
+- Where Plots needed is a number, it's from 2 to 10,000, and that many fixed plots fit in the stand.
+- The cruise has two plots or more, or one that covers the whole stand. No such cruise is refused for
+  having too few.
+
 The proofs don't cover a call that panics, as on an overflow, or that runs out of memory.
 
 ## What's only tested
@@ -110,15 +169,20 @@ The proofs don't cover a call that panics, as on an overflow, or that runs out o
 - Which of two equally valuable cuttings is chosen, and which species gets an odd cent of the roads.
 - That `appraise` gives an answer whenever `cut_sample` does and the totals can be held. That's proved
   of scaling up one total and of adding up the species, but not of the whole call.
+- Each Error and Percent, that Plots needed is the fewest, and the table of plots.
+- Student's t, which is checked against its exact series for every number of plots up to 10,000.
+  Beyond that it no longer changes at three places.
+- That `appraise_with_error` refuses nothing else, apart from a figure that can't be held.
 - That the largest inputs don't overflow.
 - The prism's constant, 576 / pi, which the claim repeats.
 - Reading the files, and what a refusal says, including a tree's plot and number.
 - Printing the reports, including that the printed money adds up across and down.
 - That another project can add the library and call it.
 
-Logs, tree counts, volumes and every line of money are also compared with an independent model, on
-generated tapers, volume tables, sales and cruises. They haven't been compared with a real
-appraisal. A script appraises 10,000 trees, which takes about a second.
+Logs, tree counts, volumes, every line of money and the figures of `--error` are also compared with an
+independent model, on generated tapers, volume tables, sales and cruises. They haven't been compared
+with a real appraisal. A script appraises 10,000 trees, which takes about a second, with `--error` or
+without.
 
 ## What's checked at run time
 

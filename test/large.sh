@@ -17,3 +17,10 @@ PYTHON
 
 "$PROGRAM" example/tables.json example/sale.json "$work/cruise.json" > "$work/out"
 diff example/report.txt "$work/out"
+
+# The plots vary as much as the example's, so its error of 63,744.47 shrinks by 1.645 / 2.353 for t,
+# and by the root of 3 / 4,999 for their number.
+"$PROGRAM" --error example/tables.json example/sale.json "$work/cruise.json" > "$work/out"
+head -n "$(wc -l < example/report.txt)" "$work/out" | diff example/report.txt -
+tr -s ' ' < "$work/out" | grep -qx 'Standing value 55,412.58 1,091.71 2.0 54,320.87 56,504.29 196'
+test "$(sed '1,/^Plot  /d' "$work/out" | wc -l)" -eq 5000

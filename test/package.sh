@@ -13,7 +13,7 @@ stet add "$project" woodlot/timber
 cp "$project"/example/*.json src/
 cat > src/main.stet <<'STET'
 import json
-import woodlot/timber { Cruise, Sale, Tables }
+import woodlot/timber { Cruise, Goal, Sale, Tables }
 
 const tables: Str = embed "tables.json"
 const sale: Str = embed "sale.json"
@@ -26,8 +26,16 @@ fn main() {
     json.decode_strict<Cruise>(plots),
   )
   for species in found.species { Console.print("{species.name}: {species.money.value()}") }
+
+  sampled = timber.appraise_with_error(
+    json.decode_strict<Tables>(tables),
+    json.decode_strict<Sale>(sale),
+    json.decode_strict<Cruise>(plots),
+    Goal { target: 20 },
+  )
+  Console.print("give or take {sampled.standing_value.error}")
 }
 STET
 
 stet run src/main.stet > out
-printf 'red oak: 21029.06\nsugar maple: 28274.60\nwhite pine: 6108.92\n' | diff - out
+printf 'red oak: 21029.06\nsugar maple: 28274.60\nwhite pine: 6108.92\ngive or take 63744.47\n' | diff - out

@@ -6,3 +6,11 @@ out=$(mktemp)
 trap 'rm -f "$out"' EXIT
 "$PROGRAM" example/tables.json example/sale.json example/cruise.json > "$out"
 diff example/report.txt "$out"
+
+# README.md shows, indented, the two tables that --error adds.
+"$PROGRAM" --error example/tables.json example/sale.json example/cruise.json > "$out"
+{
+  cat example/report.txt
+  echo
+  sed -n '/^    Sampling error/,/^    4 /p' README.md | sed 's/^    //'
+} | diff - "$out"
