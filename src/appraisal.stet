@@ -166,7 +166,23 @@ pub fn appraise(tables: Tables, sale: Sale, sample: Cruise) -> Appraisal {
 
 // Does the rest of `appraise`, for a caller that needs the logs too. Cutting them is the slow part.
 internal fn appraise_cut(tables: Tables, sale: Sale, sample: Cruise, cut: [CutTree]) -> Appraisal {
+  // These are the claims of `appraise`, for any cut trees.
+  spec road_costs = sale.roads.values().sum(cost => cost.units)
+  claim if succeeds {
+    every each in result.species {
+      is_average(tables, sale, sample, cut.filter(tree => tree.species == each.name), each)
+    }
+  }
+
   claim if succeeds { are_names(cut, result.species.map(each => each.name)) }
+  claim if succeeds {
+    lines = result.species.map(each => each.money)
+    borne = if lines.any(line => before_roads(line) > 0) { road_costs } else { 0 }
+    adds_up(lines, result.total)
+      and result.total.roads.units == road_costs
+      and lines.sum(line => line.roads.units) == borne
+      and statements.are_fair_shares(lines, road_costs)
+  }
 
   by_species = cut.group_by(tree => tree.species)
   names = names_in(by_species)
