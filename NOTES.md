@@ -1,7 +1,10 @@
 # Notes
 
 ## Open questions about the spec
-None.
+- **May a mill that scales to the nearest inch take a log that's just under its minimum?** Such a mill
+  buys an 11.5-inch log as a 12-inch one, but the spec says that every log meets its product's minimum
+  diameter (rule 3). That rule is kept, so with a minimum of 12, the log doesn't go to that mill. For a
+  mill that does take it, set `min_diameter` to 11.5.
 
 ## Rules that must always hold
 1. No wood is sold twice: logs never overlap.
@@ -18,6 +21,8 @@ None.
     High.
 12. Roads move the range once, and never widen it.
 13. Plots that cover the whole stand have no error.
+14. A log's volume is read at the inch that its own product's scaling gives.
+15. A sale with no `"nearest"` product gets exactly the answers that it got before there was `scaling`.
 
 ## Other rules
 - The units are US ones: inches, feet, acres, miles and dollars.
@@ -28,8 +33,11 @@ None.
 - Diameters lie on straight lines between a taper table's points, rounded down to a tenth of an
   inch, so 24.09 meets a maximum of 24. A table that widens toward the top is refused.
 - Trim is part of a log for its fit, its small end and its defects, but not for its volume.
-- A log's volume is read at the whole inch at or below its small end. If a product permits a log
-  that's off its volume table, the appraisal is refused: extend the table, or set a maximum diameter.
+- A log's volume is read at the whole inch at or below its small end, or with `"scaling": "nearest"`,
+  at the nearest one, with a half going up. If a product permits a log whose whole inch is off its
+  volume table, the appraisal is refused: extend the table, or set a maximum diameter.
+- Scaling only picks the volume table's row. The minimum and maximum diameters, `--logs` and a refusal
+  all go by the diameter to a tenth, so 12.4 meets a minimum of 12.3 though it's scaled as 12.
 - Wood may be left below or between logs, at no cost. A log that would earn nothing isn't cut.
 - Of equally valuable choices, the lower log wins, and then the product and length listed first.
 - A log has the grade of its worst part.
