@@ -75,10 +75,16 @@ optional. An unknown or repeated name is refused.
 
 **Sale**
 - `stump_height`, the buyer's `margin` in percent, and `roads`, the fixed costs in dollars by name.
-- `products`, by name: `volume_table`, `lengths`, `trim`?, `min_diameter` at the small end,
+- `products`, by name: `volume_table`, `scaling`?, `lengths`, `trim`?, `min_diameter` at the small end,
   `max_diameter`? at the large end, `worst_grade`?, `prices` by species, `felling`, `miles` to the
   mill and `hauling_per_mile`. Prices and costs are in dollars for a thousand board feet, a hundred
   cubic feet, a cord or a ton. For a second mill, add a second product.
+- `scaling` is how the mill takes a log's small end to a whole inch, to read its volume. By default
+  it's `"down"`, where 12.0 to 12.9 is a 12-inch log. With `"nearest"`, 11.5 to 12.4 is. Each product
+  has its own, in any unit, and the logs are chosen by what each mill would then pay. A log whose whole
+  inch is off the volume table is refused.
+- `min_diameter` isn't affected by `scaling`, so an 11.5-inch log never meets a minimum of 12. If the
+  mill takes whatever it scales as 12 inches, write 11.5.
 
 **Cruise**
 - The stand's `acres`, and its `design`: `{"fixed_acres": 0.2}`, or `{"prism": 20}` with the basal

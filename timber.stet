@@ -58,6 +58,7 @@ pub type WholeInches = volumes.WholeInches
 // The sale
 pub type Sale = market.Sale
 pub type Product = market.Product
+pub type Scaling = volumes.Scaling
 pub type Price = market.Price
 pub type Miles = market.Miles
 pub type PricePerMile = market.PricePerMile

@@ -52,7 +52,7 @@ pub fn cut(stem: Stem, offer: Offer, bottom: Feet) -> Log? fails OffTable {
   }
 
   claim if succeeds and result is some(log) {
-    offer.volumes.volume(log.small_end) is some(listed)
+    offer.volumes.volume(log.small_end, offer.scaling) is some(listed)
       and is_priced(
         log,
         rates_of(offer),
@@ -70,7 +70,8 @@ pub fn cut(stem: Stem, offer: Offer, bottom: Feet) -> Log? fails OffTable {
   if offer.max_diameter is some(largest) and stem.diameter(bottom) > largest { return none }
   if not stem.is_fit(bottom, top, offer.worst_grade) { return none }
 
-  volume = offer.volumes.volume(small_end) else fail OffTable { product: offer.product, small_end }
+  volume = offer.volumes.volume(small_end, offer.scaling)
+    else fail OffTable { product: offer.product, small_end }
   loss = stem.loss(bottom, top)
   scaled = Amount.units(volume.units * 1000)
   Log {
@@ -95,7 +96,8 @@ pub spec fn is_permitted(stem: Stem, offer: Offer, bottom: Feet) -> Bool {
 
 pub spec fn is_off_table(stem: Stem, offer: Offer, bottom: Feet) -> Bool {
   top = bottom.units + offer.length.units + offer.trim.units
-  is_permitted(stem, offer, bottom) and offer.volumes.volume(stem.diameter(Feet.units(top))) is none
+  is_permitted(stem, offer, bottom)
+    and offer.volumes.volume(stem.diameter(Feet.units(top)), offer.scaling) is none
 }
 
 // The price and the costs are in ten-thousandths of a dollar.

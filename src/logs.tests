@@ -70,3 +70,37 @@ test "a log that's too large for its table is refused, and not guessed at" {
     small_end: 31.2,
   }
 }
+
+test "a mill that scales to the nearest inch pays for 16 inches in a log of 15.8" {
+  pine = Tree { ..tree("pine"), dbh: 20.3 }
+  expect cut_from(pine, sawlog(), 1) is some(log) and log.small_end == 15.8 and log.volume == 121
+  expect cut_from(pine, Product { ..sawlog(), scaling: :nearest }, 1) is some(log)
+    and log.small_end == 15.8
+    and log.volume == 144
+}
+
+test "a bolt is scaled to the nearest inch too" {
+  log = cut_from(tree("pine"), Product { ..pulp(), scaling: :nearest }, 38)
+    else panic("it is permitted")
+  expect log.small_end == 8.5 and log.volume == 0.09
+}
+
+test "scaling doesn't change which logs meet the minimum diameter" {
+  mill = Product { ..sawlog(), scaling: :nearest, min_diameter: 12 }
+  expect cut_from(tree("pine"), mill, 15.5) is some(log) and log.small_end == 12
+
+  // These have small ends of 11.9 and 11.5.
+  expect cut_from(tree("pine"), mill, each(15.6, 17.5)) is none
+  expect cut_from(tree("pine"), Product { ..mill, min_diameter: 11.5 }, 17.5) is some(log)
+    and log.volume == 64
+  expect cut_from(tree("pine"), Product { ..mill, min_diameter: 12.3 }, 13.9) is some(log)
+    and log.small_end == 12.4
+    and log.volume == 64
+}
+
+test "scaling doesn't round the large end" {
+  // The large ends are 15.1 and 14.6.
+  mill = Product { ..pulp(), scaling: :nearest, max_diameter: 15 }
+  expect cut_from(tree("pine"), mill, 19.6) is none
+  expect cut_from(tree("pine"), Product { ..mill, max_diameter: 14.6 }, 21.6) is not none
+}

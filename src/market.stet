@@ -2,7 +2,7 @@
 import json { Json }
 import ./taper { Taper }
 import ./units { Feet, Grade, Inches, LogLength, Percent, Usd }
-import ./volumes { Column, Unit, VolumeTable }
+import ./volumes { Column, Scaling, Unit, VolumeTable }
 
 pub data Tables {
   tapers: Map<Text, Taper>,         // by species
@@ -28,6 +28,7 @@ pub type PricePerMile = Decimal(3) where 0 <= it <= 100
 // cubic feet, a cord or a ton, according to its volume table.
 pub data Product {
   volume_table: Text,
+  scaling: Scaling = :down,  // picks the table's row. The limits on diameter aren't rounded by it
   lengths: List<LogLength>,
   trim: Feet = 0,                // extra length that's cut, but not paid for
   min_diameter: Inches,          // at the small end, inside the bark
@@ -55,6 +56,7 @@ pub data Offer {
   worst_grade: Grade?,
   unit: Unit,
   volumes: Column,
+  scaling: Scaling,
   price: PriceRate,
   felling: PriceRate,
   hauling: Rate,
@@ -126,6 +128,7 @@ internal fn Sale.offers(self, tables: Tables, species: Str) -> List<Offer> {
         worst_grade: product.worst_grade,
         unit,
         volumes: column,
+        scaling: product.scaling,
         price: as_rate(price),
         felling: as_rate(product.felling),
         hauling: Rate.units(product.miles.units * product.hauling_per_mile.units),
@@ -161,6 +164,7 @@ pub spec fn is_offer(tables: Tables, sale: Sale, species: Str, offer: Offer) -> 
     and offer.worst_grade == product.worst_grade
     and offer.unit == table.unit
     and volumes.is_column(table, offer.length, offer.volumes)
+    and offer.scaling == product.scaling
     and offer.price.units == price.units * 100
     and offer.felling.units == product.felling.units * 100
     and offer.hauling.units == product.miles.units * product.hauling_per_mile.units

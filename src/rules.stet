@@ -24,7 +24,7 @@ pub spec fn is_saleable(tables: Tables, sale: Sale, tree: Tree, log: Log) -> Boo
   product = sale.products.get(log.product) else return false
   price = product.prices.get(tree.species) else return false
   table = tables.volumes.get(product.volume_table) else return false
-  listed = listed_volume(table, log.length, log.small_end) else return false
+  listed = listed_volume(table, log.length, log.small_end, product.scaling) else return false
   rates = Rates {
     unit: table.unit,
     price: price.units * 100,
@@ -100,5 +100,5 @@ pub spec fn is_on_tables(tables: Tables, sale: Sale, tree: Tree) -> Bool {
 
 spec fn has_volume(tables: Tables, product: Product, length: LogLength, small_end: Inches) -> Bool {
   table = tables.volumes.get(product.volume_table) else return false
-  listed_volume(table, length, small_end) is not none
+  listed_volume(table, length, small_end, product.scaling) is not none
 }

@@ -12,6 +12,16 @@ pub table Unit | per_price: Int | label: Str {
 pub type Volume = Decimal(3) where 0 <= it <= 100_000
 pub type WholeInches = Int where 0 <= it <= 2000
 
+// How a mill takes a log's small end to a whole inch. With `nearest`, a half goes up.
+pub type Scaling = down | nearest
+
+fn Scaling.whole_inches(self, small_end: Inches) -> Int {
+  match self {
+    :down => small_end.to_int(:down)
+    :nearest => small_end.to_int(:half_up)
+  }
+}
+
 // The volumes of logs with this small end inside the bark, one for each of the table's lengths.
 pub data Row { diameter: WholeInches, volumes: List<Volume> }
 
@@ -35,21 +45,35 @@ internal fn VolumeTable.column(self, length: LogLength) -> Column? {
   Column { smallest: @rows[0].diameter, volumes: @rows.map(row => row.volumes[at]) }
 }
 
-// Drops any fraction of an inch, as a scaler does. Returns none for a diameter that's off the
-// table, since the nearest row could be far from the truth.
-pub fn Column.volume(self, small_end: Inches) -> Volume? {
-  @volumes.get(small_end.to_int(:down) - @smallest)
+// Returns none for a log whose whole inch is off the table, since the closest row could be far from
+// the truth.
+pub fn Column.volume(self, small_end: Inches, scaling: Scaling) -> Volume? {
+  @volumes.get(scaling.whole_inches(small_end) - @smallest)
 }
 
 // What a scaler reads from the table: the row for the whole inches, under the log's length.
-pub spec fn listed_volume(table: VolumeTable, length: LogLength, small_end: Inches) -> Volume? {
-  row = try table.rows.find_where(row => row.diameter == small_end.units / 10)
+pub spec fn listed_volume(
+  table: VolumeTable,
+  length: LogLength,
+  small_end: Inches,
+  scaling: Scaling,
+) -> Volume? {
+  row = try table.rows.find_where(row => is_scaled_as(row.diameter, small_end, scaling))
   table.rows[row].volumes[try table.lengths.find(length)]
 }
 
+// A 12-inch log is one of 12.0 to 12.9 inches, or to the nearest inch, one of 11.5 to 12.4.
+spec fn is_scaled_as(inches: WholeInches, small_end: Inches, scaling: Scaling) -> Bool {
+  tenths_over = small_end.units - 10 * inches
+  match scaling {
+    :down => 0 <= tenths_over <= 9
+    :nearest => -5 <= tenths_over <= 4
+  }
+}
+
 pub spec fn is_column(table: VolumeTable, length: LogLength, column: Column) -> Bool {
-  every small_end: Inches {
-    column.volume(small_end) == listed_volume(table, length, small_end)
+  every small_end: Inches, scaling: Scaling {
+    column.volume(small_end, scaling) == listed_volume(table, length, small_end, scaling)
   }
 }
 
