@@ -364,16 +364,19 @@ test "a stand never has fewer trees than were measured on its fixed plots" (
   expect found.species.sum(each => each.trees) >= Total(measured)
 }
 
-test "the drawn jobs sell logs in every unit, and have empty plots and trees with no logs" {
-  var units = Set<Text>(), with_logs = 0, without_logs = 0, empty_plots = 0
+test "the drawn jobs sell logs in every unit by both scalings, and have empty plots and trees with no logs" {
+  var measures = Set<Text>(), with_logs = 0, without_logs = 0, empty_plots = 0
   for seed in 0..20 {
     job = drawn.job(u64(seed))
     empty_plots += job.sample.plots.count((_, trees) => trees.is_empty())
     for each in cut_sample(job.tables, job.sale, job.sample) {
       if each.logs.is_empty() { without_logs += 1 } else { with_logs += 1 }
-      for log in each.logs { units.add(job.sale.products[log.product].volume_table) }
+      for log in each.logs {
+        product = job.sale.products[log.product]
+        measures.add("{product.volume_table} {product.scaling}")
+      }
     }
   }
 
-  expect units.size == 4 and empty_plots > 0 and with_logs > without_logs > 0
+  expect measures.size == 8 and empty_plots > 0 and with_logs > without_logs > 0
 }

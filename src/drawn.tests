@@ -81,6 +81,7 @@ fn draw_product(edit rng: Rng, tables: Tables) -> Product {
 
   Product {
     volume_table,
+    scaling: if rng.chance(0.5) { :nearest } else { :down },
     lengths: rng.sample(tables.volumes[volume_table].lengths, rng.between(1, 3)),
     trim: Feet.units(rng.below(8)),
     min_diameter: Inches.units(min_diameter),

@@ -85,7 +85,9 @@ pub fn log_at(
   sound = 1.0 - (F64(wood_lost(tree, bottom, top)) / F64(top - bottom)).round() / 10_000.0
   table = tables.volumes[product.volume_table]
   column = table.lengths.find_where(each => each == length) else panic("the table has each length")
-  volume = F64(table.rows[small_end / 10 - table.rows[0].diameter].volumes[column])
+  goes_up = product.scaling is :nearest and small_end % 10 >= 5
+  inches = small_end / 10 + if goes_up { 1 } else { 0 }
+  volume = F64(table.rows[inches - table.rows[0].diameter].volumes[column])
   priced = match table.unit {
     :board_feet => volume / 1000.0
     :cubic_feet => volume / 100.0
