@@ -552,3 +552,166 @@ test "--error follows the example's report with its errors" with scenarios {
     expect found.plots == ["1; 3; 2,701.43", "2; 0; 0.00", "3; 3; 3,628.25", "4; 2; 828.79"]
   })
 }
+
+// The rest are of a product's scaling. The table has 18 to 21 inches, and the mill takes the
+// nearest.
+
+const doyle_rows = """
+  \{"diameter": 18, "volumes": [196]}, \{"diameter": 19, "volumes": [225]},
+  \{"diameter": 20, "volumes": [256]}, \{"diameter": 21, "volumes": [289]}
+  """
+
+data Woodlot {
+  cruise: Text,
+  tables: Text = oak_tables.replace(`{"diameter": 20, "volumes": [256]}`, doyle_rows),
+  sale: Text = oak_sale.replace(`"lengths"`, `"scaling": "nearest", "lengths"`),
+}
+
+fn oak_of(dbh: Str) -> Text { oak.replace("20", dbh) }
+
+fn acre_of(trees: [Text]) -> Woodlot {
+  Woodlot { cruise: cruise_with(trees.join(", "), "1", `"fixed_acres": 1`, 1) }
+}
+
+// Takes the value as JSON. With none, the field is left out.
+fn Woodlot.with_scaling(self, value: Str?) -> Woodlot {
+  field: Text = if value is some(given) { "\"scaling\": {given}," } else { "" }
+  Woodlot { ..self, sale: @sale.replace(`"scaling": "nearest",`, field) }
+}
+
+fn Woodlot.scaled_down(self) -> Woodlot { @with_scaling(`"down"`) }
+
+fn Woodlot.run(self, flags: Str = "") -> CommandResult {
+  var ran = CommandResult {}
+  with_example(() => {
+    write_file("tables", @tables)
+    write_file("sale", @sale)
+    write_file("cruise", @cruise)
+    ran = run_command("{flags} tables sale cruise")
+  })
+
+  ran
+}
+
+fn Woodlot.worth(self) -> Text { total_of(@run())[7] }
+
+// Returns each log's product, from, to, length, small end, sound volume and value.
+fn Woodlot.logs(self) -> List<Text> {
+  ran = @run("--logs")
+  expect ran.exit_code == 0 and ran.stderr == ""
+  ran.stdout.lines()[1..].map(line => line.words().list()[3..].join(" "))
+}
+
+fn five_oaks() -> Woodlot {
+  acre_of(["19.4", "19.5", "20", "20.4", "20.5"].map(dbh => oak_of(dbh)))
+}
+
+test "a mill may scale to the nearest inch, and --logs still shows the tenths" with scenarios {
+  expect five_oaks().logs() == [
+    "sawlog 0.0 16.0 16.0 19.4 225 225.00",
+    "sawlog 0.0 16.0 16.0 19.5 256 256.00",
+    "sawlog 0.0 16.0 16.0 20.0 256 256.00",
+    "sawlog 0.0 16.0 16.0 20.4 256 256.00",
+    "sawlog 0.0 16.0 16.0 20.5 289 289.00",
+  ]
+  expect five_oaks().worth() == "1,282.00"
+}
+
+test "a mill scales down if it says so, or says nothing" with scenarios {
+  woodlot = each(five_oaks().scaled_down(), five_oaks().with_scaling(none))
+  expect woodlot.logs() == [
+    "sawlog 0.0 16.0 16.0 19.4 225 225.00",
+    "sawlog 0.0 16.0 16.0 19.5 225 225.00",
+    "sawlog 0.0 16.0 16.0 20.0 256 256.00",
+    "sawlog 0.0 16.0 16.0 20.4 256 256.00",
+    "sawlog 0.0 16.0 16.0 20.5 256 256.00",
+  ]
+  expect woodlot.worth() == "1,218.00"
+}
+
+test "two products that share a table each have their own scaling" with scenarios {
+  second = """
+    , "export": \{"volume_table": "scale", "scaling": "nearest", "lengths": [16], "min_diameter": 10,
+     "prices": \{"oak": 950}, "felling": 0, "miles": 0, "hauling_per_mile": 0}}}
+    """
+  woodlot = Woodlot {
+    ..acre_of([oak_of("19.4"), oak_of("19.5")]),
+    sale: oak_sale.trim_suffix("}}") + second,
+  }
+
+  expect woodlot.logs()
+    == ["sawlog 0.0 16.0 16.0 19.4 225 225.00", "export 0.0 16.0 16.0 19.5 256 243.20"]
+  expect woodlot.worth() == "468.20"
+}
+
+test "a log moves to where its mill's scaling pays most" with scenarios {
+  tall = `{"species": "oak", "dbh": 22, "height": 100, "usable_height": 20, `
+  var woodlot = acre_of([tall + `"defects": [{"to": 4, "loss": 20}]}`])
+  woodlot.tables = woodlot.tables.replace(`100, "diameter": 100`, `100, "diameter": 50`)
+  expect woodlot.logs() == ["sawlog 4.0 20.0 16.0 19.8 256 256.00"]
+  expect woodlot.worth() == "256.00"
+  expect woodlot.scaled_down().logs() == ["sawlog 2.1 18.1 16.0 20.0 249.9072 249.91"]
+  expect woodlot.scaled_down().worth() == "249.91"
+}
+
+test "defects, costs and the margin follow from the scaled volume" with scenarios {
+  var woodlot = acre_of([oak_with(`{"loss": 25}`).replace("20", "19.5")])
+  woodlot.sale = woodlot.sale
+    .replace(`"margin": 0`, `"margin": 10`)
+    .replace(
+      `"felling": 0, "miles": 0, "hauling_per_mile": 0`,
+      `"felling": 100, "miles": 25, "hauling_per_mile": 2`,
+    )
+  ran = woodlot.run()
+  expect ran.stdout.contains(" 192.00  board feet")
+  expect total_of(ran) == ["Total", "256.00", "64.00", "25.60", "12.80", "19.20", "0.00", "134.40"]
+}
+
+fn off_table(small_end: Str) -> CommandResult {
+  why = "sawlog permits a log with a small end of {small_end} in, which is off its volume table"
+  refusal_of("cruise: plot 1, tree 1: {why}")
+}
+
+test "a log is off the table if its scaled inch is, at either edge" with scenarios {
+  large = acre_of([oak_of("21.5")])
+  expect large.run() == off_table("21.5")
+  expect large.scaled_down().worth() == "289.00"
+
+  small = acre_of([oak_of("17.5")])
+  expect small.worth() == "196.00"
+  expect small.scaled_down().run() == off_table("17.5")
+}
+
+test "scaling doesn't round the DBH that a prism counts by" with scenarios {
+  woodlot = Woodlot { cruise: cruise_with(oak_of("19.5"), "1", `"prism": 20`, 1) }
+  expect woodlot.worth() == "2,468.73"
+  expect woodlot.scaled_down().worth() == "2,169.78"
+}
+
+test "--error follows from the scaled volumes" with scenarios {
+  plots = four_plots().map(trees => trees.replace("20", "19.5"))
+  named = List.filled_by(4, i => "\"{i + 1}\": [{plots[i]}]").join(", ")
+  cruise = `{"acres": 40, "design": {"fixed_acres": 0.2}, "plots": {` + named + "}}"
+  expect errors_in(Woodlot { cruise }.run("--error")).rows[3]
+    == "Standing value; 204,800.00; 48,688.83; 23.8; 156,111.17; 253,488.83; 13"
+}
+
+test "any other scaling is refused, by its product's name" with scenarios {
+  value = each(
+    `"up"`,
+    "1",
+    "0",
+    `"Nearest"`,
+    `""`,
+    "null",
+    "true",
+    `["nearest"]`,
+    `{"nearest": []}`,
+    `{"nearest": null}`,
+    `{"nearest": {}}`,
+    `{"up": 1}`,
+    `{}`,
+  )
+  ran = five_oaks().with_scaling(value).run(each("", "--logs", "--error"))
+  expect_one_line(ran, `sale: "products.sawlog.scaling`)
+}
