@@ -134,6 +134,9 @@ Of `cut_sample`, whose logs `appraise` and `--logs` both use:
 - Each log meets its product's minimum diameter all along it, by the tree's own measurements and
   its species' taper table. It meets the product's lengths, trim, maximum diameter and grade too, has
   no culled wood, and goes to a mill that buys the species.
+- A log's volume is read at the inch that its own product's scaling gives: the whole inch at or below
+  its small end, or the nearest, with a half going up. That's never more than half an inch above the
+  small end, nor a whole inch below it.
 - A log's sound volume and its five lines of money follow from its volume table, its defects and the
   sale's prices, costs and margin, to a millionth.
 - A log's loss is the average along it, trim included, of its defects' losses at each height, which
@@ -180,6 +183,7 @@ The proofs don't cover a call that panics, as on an overflow, or that runs out o
   Beyond that it no longer changes at three places.
 - That `appraise_with_error` refuses nothing else, apart from a figure that can't be held.
 - That the largest inputs don't overflow.
+- That a product with no `scaling` scales down, so that a sale without it keeps its answers.
 - The prism's constant, 576 / pi, which the claim repeats.
 - Reading the files, and what a refusal says, including a tree's plot and number.
 - Printing the reports, including that the printed money adds up across and down.

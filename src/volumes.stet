@@ -16,6 +16,9 @@ pub type WholeInches = Int where 0 <= it <= 2000
 pub type Scaling = down | nearest
 
 fn Scaling.whole_inches(self, small_end: Inches) -> Int {
+  // No mill pays for more than half an inch that isn't there, and no owner loses a whole inch.
+  claim small_end.units - 10 < 10 * result <= small_end.units + 5
+
   match self {
     :down => small_end.to_int(:down)
     :nearest => small_end.to_int(:half_up)
