@@ -117,6 +117,8 @@ Both fail with `OversizedPlots` if the plots cover more than the stand, however 
       for species in found.species { Console.print("{species.name}: {species.money.value()}") }
     }
 
+A `Product`'s `scaling` is `:down` unless you set it to `:nearest`.
+
 `appraise_with_error` takes the same three, and optionally a `Goal { confidence: 95, target: 20 }`. It
 returns the appraisal with all the figures of `--error`. It fails as `appraise` does, with
 `TooFewPlots` for a single plot that isn't the whole stand, and with `TooLarge` for any figure that

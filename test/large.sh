@@ -24,3 +24,13 @@ diff example/report.txt "$work/out"
 head -n "$(wc -l < example/report.txt)" "$work/out" | diff example/report.txt -
 tr -s ' ' < "$work/out" | grep -qx 'Standing value 55,412.58 1,091.71 2.0 54,320.87 56,504.29 196'
 test "$(sed '1,/^Plot  /d' "$work/out" | wc -l)" -eq 5000
+
+# With every mill scaling to the nearest inch, they still come out as the example's four plots do.
+sed 's/"lengths"/"scaling": "nearest", &/' example/sale.json > "$work/sale.json"
+"$PROGRAM" example/tables.json "$work/sale.json" example/cruise.json > "$work/expected"
+"$PROGRAM" example/tables.json "$work/sale.json" "$work/cruise.json" > "$work/out"
+diff "$work/expected" "$work/out"
+if cmp -s example/report.txt "$work/out"; then
+  echo "the scaling changed nothing" >&2
+  exit 1
+fi

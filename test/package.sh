@@ -13,7 +13,7 @@ stet add "$project" woodlot/timber
 cp "$project"/example/*.json src/
 cat > src/main.stet <<'STET'
 import json
-import woodlot/timber { Cruise, Goal, Sale, Tables }
+import woodlot/timber { Cruise, Goal, Sale, Scaling, Tables }
 
 const tables: Str = embed "tables.json"
 const sale: Str = embed "sale.json"
@@ -34,8 +34,19 @@ fn main() {
     Goal { target: 20 },
   )
   Console.print("give or take {sampled.standing_value.error}")
+
+  var terms = json.decode_strict<Sale>(sale)
+  terms.products["sawlog"].scaling = Scaling.nearest
+  scaled = timber.appraise(json.decode_strict<Tables>(tables), terms, json.decode_strict<Cruise>(plots))
+  Console.print("to the nearest inch: {scaled.total.value()}")
 }
 STET
 
 stet run src/main.stet > out
-printf 'red oak: 21029.06\nsugar maple: 28274.60\nwhite pine: 6108.92\ngive or take 63744.47\n' | diff - out
+diff - out <<'EXPECTED'
+red oak: 21029.06
+sugar maple: 28274.60
+white pine: 6108.92
+give or take 63744.47
+to the nearest inch: 57935.70
+EXPECTED
