@@ -104,6 +104,7 @@ Add it to a project with `stet add DIR woodlot/timber`, where DIR is this folder
 output, and [timber.stet](timber.stet) lists all that it offers. Build a `Tables`, a `Sale` and a
 `Cruise`, or read them from JSON, and call `appraise`. `cut_sample` returns the logs themselves.
 Both fail with `OversizedPlots` if the plots cover more than the stand, however the cruise was made.
+A `Product`'s `scaling` is `:down` unless you set it to `:nearest`.
 
     import json
     import woodlot/timber { Cruise, Sale, Tables }
@@ -116,8 +117,6 @@ Both fail with `OversizedPlots` if the plots cover more than the stand, however 
       )
       for species in found.species { Console.print("{species.name}: {species.money.value()}") }
     }
-
-A `Product`'s `scaling` is `:down` unless you set it to `:nearest`.
 
 `appraise_with_error` takes the same three, and optionally a `Goal { confidence: 95, target: 20 }`. It
 returns the appraisal with all the figures of `--error`. It fails as `appraise` does, with
