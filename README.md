@@ -129,31 +129,38 @@ The proofs start at the `Tables`, `Sale` and `Cruise` that a caller passes, and 
 `cut_sample`, `appraise` and `appraise_with_error` return. Their terms are in src/rules.stet,
 src/appraisal_terms.stet, src/reliability.stet and src/intervals.stet.
 
+In these rules, a log's diameter comes from the tree's own measurements and its species' taper table,
+rounded down to a tenth of an inch. So 24.09 inches meets a maximum of 24.
+
 Of `cut_sample`, whose logs `appraise` and `--logs` both use:
 - Each measured tree comes back once, in the cruise's order.
 - Its logs never overlap, and lie between the sale's stump height and the tree's usable height.
-- Each log meets its product's minimum diameter all along it, by the tree's own measurements and
-  its species' taper table. It meets the product's lengths, trim, maximum diameter and grade too, has
-  no culled wood, and goes to a mill that buys the species.
+- Each log meets its product's minimum diameter all along it, before any scaling. It meets the
+  product's lengths, trim, maximum diameter and grade too, and goes to a mill that buys the species.
+- No log has any part of a defect whose loss is 100%. A log may still run through wood where smaller
+  losses add up to 100%.
 - A log's volume is read at the inch that its own product's scaling gives: the whole inch at or below
-  its small end, or the nearest, with a half going up. That's never more than half an inch above the
-  small end, nor a whole inch below it.
-- A log's sound volume and its five lines of money follow from its volume table, its defects and the
-  sale's prices, costs and margin, to a millionth.
-- A log's loss is the average along it, trim included, of its defects' losses at each height, which
-  add up to at most 100% there. So defects take no more wood than they cover, apart from rounding
-  the log's loss to 0.01%.
+  its small end, or the nearest, with a half going up. That inch is at most half an inch above the
+  small end, and less than an inch below it.
+- A log's sound volume, its price at the mill, and what comes off for defects, felling, hauling and
+  the margin all follow from its volume table, its defects and the sale, to a millionth.
+- At each height, the defects' losses add up, to at most 100%. A log's loss is the average of that
+  along it, trim included. So defects take no more wood than they cover, apart from rounding the
+  log's loss to 0.01%.
 - No other set of permitted logs, starting at any tenths of a foot, would earn the owner more, and
   every log earns something.
-- It refuses a job just when fixed plots cover more than the stand, or the tables lack a taper, a
-  length or a volume that the sale names or a tree needs.
+- It refuses a job in these cases, and no others:
+  - Fixed plots cover more than the stand.
+  - A species that's measured or priced has no taper table.
+  - A product's volume table is missing, or lacks one of the product's lengths.
+  - A product permits a log that's off its volume table, even one that wouldn't have been chosen.
 
 Of `appraise`, whenever it gives an answer:
 - Fixed plots, counting the empty ones, cover no more than the stand.
 - Each species that was measured is listed once, in order of name.
-- A species' trees, its volume of each product and each of its lines before roads are the average
-  per acre of all the plots, with trees or without, times the stand's acres. With fixed plots, that's
-  to the nearest hundredth. With a prism, each tree's amount per acre is first rounded to 13 places.
+- A species' trees, its volume of each product and each of its lines of money before roads are the
+  average per acre of all the plots, with trees or without, times the stand's acres, to the nearest
+  hundredth. With a prism, each tree's amount per acre is first rounded to 13 places.
 - The total bears each road cost exactly once. The species' shares add up to that same sum, and each
   is within a cent of its part by value. If no species has any value, they bear none, and only the
   total has the roads.
@@ -163,14 +170,15 @@ Of `appraise_with_error`, whenever it gives an answer:
 - Its appraisal is the one that `appraise` gives, so it refuses whatever that does.
 - There's a row for each of the appraisal's products and species, in order. Every Estimate agrees with
   the appraisal to the cent, and lies from its Low to its High.
-- Before roads, Low and High are Estimate minus and plus Error, except that Low stops at 0 and is never
-  above Estimate. The size of the Error itself is only tested.
+- In every row but "Standing value", Low and High are Estimate minus and plus Error, except that Low
+  stops at 0 and is never above Estimate. The size of the Error itself is only tested.
 - "Standing value" has the Error of "Before roads", and its Estimate, Low and High less each road cost
   once. So roads never widen the range.
 - Fixed plots that cover the whole stand have no error, in any row.
 - Where Plots needed is a number, it's from 2 to 10,000, and that many fixed plots fit in the stand.
-- The cruise has two plots or more, or one that covers the whole stand. No such cruise is refused for
-  having too few.
+
+It's also proved that `appraise_with_error` refuses a single plot unless it covers the whole stand, and
+refuses no other cruise for having too few plots.
 
 The proofs don't cover a call that panics, as on an overflow, or that runs out of memory.
 
