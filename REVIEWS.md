@@ -34,3 +34,43 @@ These follow README.md or NOTES.md, but could cost a user money. The inputs are 
    reads "none" and $0.00, with exit 0. So a forgotten price looks like trees too poor to sell.
 4. **Should the report show the acres and the plot size?** A plot of 0.1 acres typed for 1 turns $256.00
    into $2,560.00. The program can't notice that, and the report shows neither figure for a reader to check.
+
+## 2027-01-07, a second review, at c0a5598
+
+**No bug found.** This one looked where the first didn't.
+
+### What was tried
+- 300 random cruises on the example's tables, each changed in 15 ways whose effect is known. Reordering
+  plots, trees, defects or products, repeating every plot or product, splitting a defect, adding points
+  on a taper's lines, and doubling the acres with as many empty plots again all kept the value. A new
+  road came off once. More felling, miles, margin, stump, minimum or loss never raised the value. More
+  trim did, twice: see question 8.
+- 3,336 changed or missing values in the tables and the sale. Each wrong one was refused in one line, with
+  the name of its product, species, table or road. Names with dots, stars, quotes or 300 letters held too.
+- 5,187 slips of one character in the cruise. No broken JSON was accepted, and none was put down to a
+  different tree. A stray `}` that closes a tree early gives only the line and column.
+- Numbers with exponents, quotes or extra places, nulls, two designs at once, a name repeated by an
+  escape, two cruises in one file, and 100,000 nested lists. Nothing was silently rounded or dropped.
+- A caller in another project that builds and edits its own values, catches each kind of refusal but
+  `TooLarge`, and writes the three inputs to JSON and reads them back.
+- Pulp that exactly breaks even, a margin of 100, no products, and only empty plots.
+- 220,000 plots took 2.4 s with `--error`, and 5,000 species 1 s. 2,000 trees of up to 180 feet, with 12
+  products of 29 lengths, took 10 s. 10,000 trees on tapers of 10,001 points, the most allowed, took 17 s.
+
+### More for the owner to decide
+These follow README.md or NOTES.md too. Each starts from the example, which is worth $55,412.58.
+
+5. **Should a percentage under 1 get a warning?** A spreadsheet holds 12% as 0.12. With `"margin": 0.12`,
+   the stand is worth $68,514.31, with exit 0. With the losses written as 0.4, 1 and 0.1, it's $58,297.36.
+6. **Should a defect with neither a `loss` nor a `grade` be refused?** It's accepted, and does nothing.
+   Leave `"loss": 100` off the defect in plot 3, tree 1, and the rot is sold as sound: $56,745.02.
+7. **Should README.md warn the library's callers off `json.decode`?** It says that an unknown name is
+   refused, but that takes `json.decode_strict`, which its sample and the command use. With
+   `json.decode`, a cruise that says `defect` for `defects` loses them all, and is worth $64,286.41.
+8. **Should sound trim lessen a log's loss?** It does, so a mill that takes more unpaid wood can seem to
+   pay more. Take a sugar maple with a DBH of 19.5, a height of 37 and a usable height of 20, with a loss
+   of 60% and grade 2 from 3 to 9 feet, and of 100% from 12 to 21. Its one sawlog is worth $15.16 with a
+   trim of 0.3, and $15.47 with 0.5.
+9. **Should a full tally allow for a plot size that four places can't hold?** On 1 acre, six plots of
+   0.1667 are refused, as covering 1.0002 acres. Three of 0.3333, with the example's first three plots'
+   trees, aren't a full tally, and have an Error of $10.69 on $724.88 before roads.
