@@ -394,6 +394,11 @@ test "any other refusal of a value gives its real name, whatever that is" (
 
 const ash = `{"species": "ash", "dbh": 20, "height": 16}`
 
+fn oak_and_ash_tables() -> Text {
+  ash_taper = `"ash": [{"height": 0, "diameter": 100}, {"height": 100, "diameter": 100}]`
+  oak_tables.replace(`"oak"`, "{ash_taper}, \"oak\"")
+}
+
 data Stand {
   plots: List<Text>,  // each one's trees
   acres: Text = "40",
@@ -405,12 +410,11 @@ fn oaks(counts: [Size]) -> List<Text> { counts.map(count => List.filled(count, o
 fn four_plots() -> List<Text> { oaks([3, 4, 4, 5]) }
 
 fn Stand.run(self, flags: Str = "--error") -> CommandResult {
-  ash_taper = `"ash": [{"height": 0, "diameter": 100}, {"height": 100, "diameter": 100}]`
   sale = oak_sale.replace(`"oak"`, `"ash": 500, "oak"`)
   plots = List.filled_by(@plots.size, i => "\"{i + 1}\": [{@plots[i]}]").join(", ")
   var ran = CommandResult {}
   with_example(() => {
-    write_file("tables", oak_tables.replace(`"oak"`, "{ash_taper}, \"oak\""))
+    write_file("tables", oak_and_ash_tables())
     write_file("sale", sale.replace(`"roads": {}`, "\"roads\": \{\"landing\": {@roads}}"))
     write_file("cruise", "\{\"acres\": {@acres}, \"design\": \{{@design}}, \"plots\": \{{plots}}}")
     ran = run_command("{flags} tables sale cruise")
@@ -714,4 +718,36 @@ test "any other scaling is refused, by its product's name" with scenarios {
   )
   ran = five_oaks().with_scaling(value).run(each("", "--logs", "--error"))
   expect_one_line(ran, `sale: "products.sawlog.scaling`)
+}
+
+// The rest are of slips in typing. The tables know of ash too, but the one mill buys only oak.
+
+fn plot_of(trees: [Text]) -> Woodlot {
+  Woodlot { ..acre_of(trees), tables: oak_and_ash_tables(), sale: oak_sale }
+}
+
+fn Woodlot.with_margin(self, margin: Str) -> Woodlot {
+  Woodlot { ..self, sale: @sale.replace(`"margin": 0`, "\"margin\": {margin}") }
+}
+
+const not_a_fraction = "must be 0, or 1 to 100, since 12% is written as 12"
+
+test "a margin that's written as a fraction is refused" with scenarios {
+  woodlot = plot_of([oak]).with_margin(each("0.01", "0.12", "0.99"))
+  expect woodlot.run(each("", "--logs", "--error"))
+    == refusal_of("sale: \"margin\": {not_a_fraction}")
+}
+
+test "a margin may be 0, or from 1 up" with scenarios {
+  (margin, worth) = each(("0", "256.00"), ("1", "253.44"), ("12", "225.28"))
+  expect plot_of([oak]).with_margin(margin).worth() == worth
+}
+
+test "a loss that's written as a fraction is refused" with scenarios {
+  expect plot_of([oak_with(`{"grade": 2}, {"loss": 0.4}`)]).run()
+    == refusal_of("cruise: plot 1, tree 1: defect 2, loss: {not_a_fraction}")
+}
+
+test "the loss along a log may still average below 1%" with scenarios {
+  expect plot_of([oak_with(`{"to": 8, "loss": 1}`)]).worth() == "254.72"
 }
