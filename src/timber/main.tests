@@ -751,3 +751,30 @@ test "a loss that's written as a fraction is refused" with scenarios {
 test "the loss along a log may still average below 1%" with scenarios {
   expect plot_of([oak_with(`{"to": 8, "loss": 1}`)]).worth() == "254.72"
 }
+
+// A spreadsheet holds 12.25% as 0.1225, which has more places than a percentage may.
+type Share = Decimal(4) where 0 <= it <= 1
+
+test "any percentage is refused as a fraction, and taken as a number of percent from 1 up" (
+  share: Share,
+  is_margin: Bool,
+  is_quoted: Bool,
+) with scenarios {
+  for number in [share.text(), (share * 100).text()] {
+    plain = number.without_trailing_zeros()
+    written = if is_quoted { json.quote(plain) } else { plain }
+    (woodlot, place) = if is_margin {
+      (plot_of([oak]).with_margin(written), `sale: "margin"`)
+    } else {
+      (plot_of([oak_with("\{\"loss\": {written}}")]), "cruise: plot 1, tree 1: defect 1, loss")
+    }
+
+    percent = number.to_float() else panic("it's a number")
+    if 0.0 < percent < 1.0 {
+      expect woodlot.run() == refusal_of("{place}: {not_a_fraction}")
+    } else {
+      expect woodlot.worth().to_float() is some(worth)
+        and (worth - 2.56 * (100.0 - percent)).abs() < 0.0051
+    }
+  }
+}
