@@ -67,6 +67,10 @@ tables or prices, and it's rough with few plots.
 Diameters are in inches, and heights and lengths in feet, all to a tenth. A field marked ? is
 optional. An unknown or repeated name is refused.
 
+Write 12% as 12. A `margin` or a defect's `loss` that's above 0 and below 1 is refused, since it's
+likely a spreadsheet's fraction. A 1 that's meant as 100% can't be noticed, so check for that. The
+loss averaged along a log may still be below 1%.
+
 **Tables**
 - `tapers`, by species: points from `height` 0 to 100, as a percentage of the tree's height. Each
   has the `diameter` inside the bark, as a percentage of the diameter at breast height (DBH).
@@ -205,6 +209,8 @@ without.
 
 ## What's checked at run time
 
-The input's ranges, that its tables are in order and a taper never widens, and that a tree's usable
-height and defects are within its height. These are checked as each value is read or built, and the
-proofs rely on them.
+These are checked as each value is read or built, and the proofs rely on them. Reading a value that
+breaks one fails, and building it panics.
+- The input's ranges, and that its tables are in order and a taper never widens.
+- That a tree's usable height and defects are within its height.
+- That no margin or defect's loss is between 0 and 1.

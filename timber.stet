@@ -111,6 +111,7 @@ pub type Dbh = units.Dbh
 pub type TreeHeight = units.TreeHeight
 pub type LogLength = units.LogLength
 pub type Percent = units.Percent
+pub type WrittenPercent = units.WrittenPercent
 pub type Grade = units.Grade
 pub type Usd = units.Usd
 pub type Amount = units.Amount

@@ -1,4 +1,6 @@
 import json
+import sim
+import tasks
 import ./drawn { Job }
 import ./market { Product }
 import ./model
@@ -123,6 +125,32 @@ test "plots that cover more than the stand are refused, whether they're built or
     size: 5.0001,
     stand: 10,
   }
+}
+
+// Says whether making a value breaks its type's rule, which is a panic.
+fn is_stopped(make: concurrent fn() -> Bool) -> Bool {
+  _ = tasks.isolated(make) catch _ { return true }
+  false
+}
+
+test "a margin or a loss between 0 and 1 can't be read, built or set" {
+  percent = each(Percent(0), Percent(0.01), Percent(0.99), Percent(1))
+  is_fraction = 0 < percent < 1
+  sim.allow_panics(3)
+
+  terms = json.encode(sale()).replace(`"margin":10.00`, "\"margin\":{percent}")
+  expect (json.try_decode<Sale>(terms) is none) == is_fraction
+  expect is_stopped(() => Sale { ..sale(), margin: percent }.margin == percent) == is_fraction
+
+  rotten = cruise_of([[tree("oak", [stems.Defect { loss: 50 }])]])
+  sample = json.encode(rotten).replace("50.00", "{percent}")
+  expect (json.try_decode<Cruise>(sample) is none) == is_fraction
+  expect is_stopped(() => stems.Defect { loss: percent }.loss == percent) == is_fraction
+  expect is_fraction == is_stopped(() => {
+    var edited = copy rotten
+    edited.plots["P1"][0].defects[0].loss = percent
+    edited == rotten
+  })
 }
 
 test "a stand with nothing to sell is worth less than nothing, by the cost of the roads" {

@@ -5,7 +5,7 @@ import ./cruise { Acres, BasalAreaFactor, Cruise, Design, PlotAcres }
 import ./market { Miles, Price, PricePerMile, Product, RoadCost, Sale, Tables }
 import ./stems { Defect, Tree }
 import ./taper { PercentOfDbh, Point, Taper }
-import ./units { Dbh, Feet, Inches, LogLength, Percent }
+import ./units { Dbh, Feet, Inches, LogLength, Percent, WrittenPercent }
 import ./volumes { Row, Unit, Volume, VolumeTable }
 
 pub data Job { tables: Tables, sale: Sale, sample: Cruise }
@@ -67,8 +67,13 @@ fn draw_sale(edit rng: Rng, tables: Tables) -> Sale {
     stump_height: Feet.units(rng.below(25)),
     products,
     roads,
-    margin: Percent.units(rng.below(3000)),
+    margin: draw_percent(edit rng, 3000),
   }
+}
+
+fn draw_percent(edit rng: Rng, limit: Int) -> WrittenPercent {
+  hundredths = rng.below(limit)
+  if hundredths < 100 { 0 } else { Percent.units(hundredths) }
 }
 
 fn draw_product(edit rng: Rng, tables: Tables) -> Product {
@@ -120,7 +125,7 @@ fn draw_tree(edit rng: Rng) -> Tree {
     defects.push(Defect {
       from: Feet.units(from),
       to: if rng.chance(0.8) { Feet.units(min(from + rng.between(1, 150), height)) } else { none },
-      loss: if rng.chance(0.2) { 100 } else { Percent.units(rng.below(10_000)) },
+      loss: if rng.chance(0.2) { 100 } else { draw_percent(edit rng, 10_000) },
       grade: rng.between(1, 4),
     })
   }

@@ -1,7 +1,7 @@
 // The tables and the terms of a sale, and what they come to for each species.
 import json { Json }
 import ./taper { Taper }
-import ./units { Feet, Grade, Inches, LogLength, Percent, Usd }
+import ./units { Feet, Grade, Inches, LogLength, Percent, Usd, WrittenPercent }
 import ./volumes { Column, Scaling, Unit, VolumeTable }
 
 pub data Tables {
@@ -13,7 +13,7 @@ pub data Sale {
   stump_height: Feet,
   products: Map<Text, Product>,  // by name
   roads: Map<Text, RoadCost>,    // each fixed cost, by what it's for
-  margin: Percent,               // the buyer's share of what the mills pay
+  margin: WrittenPercent,        // the buyer's share of what the mills pay
 }
 
 pub Tables is Json

@@ -1,6 +1,6 @@
 // A measured tree, and the stem that can be cut from it.
 import ./taper { Taper }
-import ./units { Dbh, Feet, Grade, Inches, Percent, TreeHeight }
+import ./units { Dbh, Feet, Grade, Inches, Percent, TreeHeight, WrittenPercent }
 
 pub data Tree {
   species: Text,
@@ -17,8 +17,8 @@ pub data Tree {
 pub data Defect {
   from: Feet = 0,
   to: Feet? = none,
-  loss: Percent = 0,  // how much of this stretch is unsound. At 100, it has to be cut out
-  grade: Grade = 1,   // the best grade of a log that includes any of this stretch
+  loss: WrittenPercent = 0,  // how much of this stretch is unsound. At 100, it has to be cut out
+  grade: Grade = 1,          // the best grade of a log that includes any of this stretch
 } where to is not some(top) or from < top, "a defect's from has to be below its to"
 
 // Returns how much of the stretch from `bottom` to `top` has this defect, in tenths of a foot.

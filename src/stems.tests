@@ -43,7 +43,7 @@ test "losses add up, to at most 100% at each height, and needn't be cut out then
 }
 
 type Tenths = Int where 0 <= it <= 100
-data Rot { from: Tenths, extra_length: Tenths, loss: Percent }
+data Rot { from: Tenths, extra_length: Tenths, loss: WrittenPercent }
 
 // In hundredths of a percent, times tenths of a foot.
 fn wood_lost(stem: Stem, bottom: Int, top: Int) -> Int {

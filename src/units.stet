@@ -15,6 +15,10 @@ pub type TreeHeight = Feet where it >= 4.5
 
 pub type Percent = Decimal(2) where 0 <= it <= 100
 
+// A percentage that a person gives. One below 1 is taken for a spreadsheet's fraction.
+pub type WrittenPercent = Percent
+  where it == 0 or it >= 1, "must be 0, or 1 to 100, since 12% is written as 12"
+
 // The quality of wood, where 1 is the best.
 pub type Grade = Int where it >= 1
 

@@ -17,6 +17,7 @@ pub fn describe(error: json.Error, source: [u8]) -> Text {
     steps.push(:member(last else before))
   }
 
+  reason = reason_for(error, steps, source[offset..])
   (_, number) = error.logged_path().cut_text(", line ")
   line: List<Text> = if number is some(n) { ["line {n}"] } else { [] }
 
@@ -24,14 +25,35 @@ pub fn describe(error: json.Error, source: [u8]) -> Text {
   if steps is [:member("plots"), :member(plot), :item(index), ..]
       and (steps.size > 3 or error.cause is not :not_json) {
     place = fields_of(steps[3..]) + line
-    why = if place.is_empty() { "{error.reason}" } else { "{place.join(", ")}: {error.reason}" }
+    why = if place.is_empty() { "{reason}" } else { "{place.join(", ")}: {reason}" }
     return "plot {plot}, tree {index + 1}: {why}"
   }
 
-  if not error.logged_path().has('*') { return "{error}" }
+  if not error.logged_path().has('*') { return "{json.Error { ..error, reason }}" }
 
   place = [path_of(steps)] + line
-  "\"{place.join(", ")}\": {error.reason}"
+  "\"{place.join(", ")}\": {reason}"
+}
+
+// Returns the reader's reason, unless that would mislead. `rest` starts at the refused value.
+fn reason_for(error: json.Error, steps: [Step], rest: [u8]) -> LogLine {
+  is_percent = error.logged_path() == "margin"
+    or steps is [:member("plots"), _, _, :member("defects"), _, :member("loss")]
+
+  // The reader refuses 0.125 for its places, before it gets to the rule of a WrittenPercent.
+  if error.cause is :invalid and is_percent and starts_with_fraction(rest) {
+    return "must be 0, or 1 to 100, since 12% is written as 12"
+  }
+
+  error.reason
+}
+
+const number_bytes = ascii_set("0123456789.eE+-")
+
+// Says whether the text starts with a number above 0 and below 1, which may be in quotes.
+fn starts_with_fraction(text: [u8]) -> Bool {
+  unquoted = text.strip_prefix(`"`) else text
+  unquoted[..unquoted.skip(0, number_bytes)].to_float() is some(number) and 0.0 < number < 1.0
 }
 
 // Words the steps inside a tree. Its defects count from 1, as trees do.

@@ -29,6 +29,16 @@ test "a refusal that hides no name is the reader's own" {
   expect message_for("") == "must be JSON, but is empty"
 }
 
+test "only a percentage is called a fraction" {
+  expect message_for("{start}{oak.replace("}", `, "defects": [{"loss": 1.25e-1}]}`)}]}}")
+    == "plot A, tree 1: defect 1, loss: must be 0, or 1 to 100, since 12% is written as 12"
+  expect message_for("{start}{oak.replace("}", `, "defects": [{"loss": 12.125}]}`)}]}}")
+    == "plot A, tree 1: defect 1, loss: must have at most 2 digits after the point"
+  expect message_for("{start}{oak.replace("}", `, "defects": [{"to": 0.125}]}`)}]}}")
+    == "plot A, tree 1: defect 1, to: must have at most 1 digits after the point"
+  expect message_for(`{"margin": 0.125}`) == "line 1: the name at column 2 isn't allowed here"
+}
+
 test "a damaged or cut-off cruise is described with no panic and no star" (
   at: u8,
   byte: u8,
