@@ -778,3 +778,30 @@ test "any percentage is refused as a fraction, and taken as a number of percent 
     }
   }
 }
+
+test "the report begins with the stand's acres, its plots and their size" with scenarios {
+  (acres, size, count, heading, worth) = each(
+    ("1", "1", 1, "Stand of 1 acre, from 1 plot of 1 acre", "256.00"),
+    ("1", "0.1", 1, "Stand of 1 acre, from 1 plot of 0.1 acres", "2,560.00"),
+    ("1250.50", "0.25", 2, "Stand of 1,250.5 acres, from 2 plots of 0.25 acres", "640,256.00"),
+    (
+      "1000000",
+      "1000",
+      1000,
+      "Stand of 1,000,000 acres, from 1,000 plots of 1,000 acres",
+      "256.00",
+    ),
+    ("0.01", "0.0001", 1, "Stand of 0.01 acres, from 1 plot of 0.0001 acres", "25,600.00"),
+  )
+  ran = run_on(cruise_with(oak, acres, "\"fixed_acres\": {size}", count))
+  expect ran.stdout.starts_with("{heading}\n\nSpecies")
+  expect total_of(ran).last() == worth
+}
+
+test "the example's report begins with its prism, and --logs has no such line" with scenarios {
+  with_example(() => {
+    expect run_command("{each("", "--error")} tables sale cruise").stdout
+      .starts_with("Stand of 32.5 acres, from 4 plots with a prism of 20\n\nSpecies")
+    expect run_command("--logs tables sale cruise").stdout.starts_with("Plot  Tree")
+  })
+}
