@@ -3,6 +3,7 @@ import random
 import timber { Amount, Statement, Usd }
 import server/scenarios { CommandResult, read_file, run_command, write_file }
 import ../drawn { Job }
+import ../model
 
 const example_tables: Str = embed "../../example/tables.json"
 const example_sale: Str = embed "../../example/sale.json"
@@ -804,4 +805,31 @@ test "the example's report begins with its prism, and --logs has no such line" w
       .starts_with("Stand of 32.5 acres, from 4 plots with a prism of 20\n\nSpecies")
     expect run_command("--logs tables sale cruise").stdout.starts_with("Plot  Tree")
   })
+}
+
+// The figures are read back from the line, so a rounded or a swapped one can't pass.
+test "any report shows the acres, plots and design that it came from" (
+  seed: u64,
+  acres: timber.Acres,
+  design: timber.Design,
+  with_error: Bool,
+) with scenarios {
+  var job = drawn.job(seed)
+  job.sample = Cruise { ..job.sample, acres, design }
+  if model.is_oversized(job.sample) { job.sample = drawn.job(seed).sample }
+
+  flag = if with_error and job.sample.plots.size > 1 { "--error" } else { "" }
+  [heading, blank, ..] = printed_for(job, "{flag} tables sale cruise") else panic("it has tables")
+  expect heading[..2] == ["Stand", "of"] and blank.is_empty()
+  expect heading[2].to_float() == F64(job.sample.acres)
+  expect heading[5].to_int() == job.sample.plots.size
+
+  match job.sample.design {
+    :fixed_acres(size) => {
+      expect heading[7..] is ["of", shown, "acre" | "acres"] and shown.to_float() == F64(size)
+    }
+    :prism(factor) => {
+      expect heading[7..] is ["with", "a", "prism", "of", shown] and shown.to_float() == F64(factor)
+    }
+  }
 }
