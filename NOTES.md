@@ -24,6 +24,7 @@
 14. A log's volume is read at the inch that its own product's scaling gives.
 15. A sale with no `"nearest"` product gets exactly the answers that it got before there was `scaling`.
 16. No job is valued with a margin or a defect's loss between 0 and 1.
+17. The report shows the acres, plots and design that its figures came from.
 
 ## Other rules
 - The units are US ones: inches, feet, acres, miles and dollars.

@@ -15,6 +15,11 @@ tree's logs. The example's tapers and prices are made up. The command exits with
 a file, with 2 for a wrong argument or a file that can't be read, and with 3 if the report can't be
 written. A closed pipe, as after `| head`, ends it quietly with 141.
 
+The report begins with what the sample was scaled up by, counting the empty plots. Check that line,
+since a mistyped plot size or acreage changes every figure.
+
+    Stand of 32.5 acres, from 4 plots with a prism of 20
+
 A refusal is one line. For a mistake in a tree, it gives the file, the plot, the tree, any field and
 the reason. Trees and their defects count from 1. Any other bad value is given by its path, where a
 position in brackets counts from 0.
@@ -95,7 +100,7 @@ loss averaged along a log may still be below 1%.
   area factor.
 - Fixed plots, counting the empty ones, may together cover the whole stand, as a full tally does, but
   no more. A cruise whose plots cover more is refused, with both areas. A wrong plot size that still
-  fits can't be noticed, so check it. A prism cruise has no such limit.
+  fits can't be noticed, so check it in the report's first line. A prism cruise has no such limit.
 - `plots`, by name, each a list of trees. List an empty plot as `[]`.
 - A tree has `species`, `dbh`, total `height`, `usable_height`? above the ground, and `defects`?.
 - A defect runs `from`? one height `to`? another, and by default covers the whole stem. It has a
@@ -199,7 +204,8 @@ The proofs don't cover a call that panics, as on an overflow, or that runs out o
 - That a product with no `scaling` scales down, so that a sale without it keeps its answers.
 - The prism's constant, 576 / pi, which the claim repeats.
 - Reading the files, and what a refusal says, including a tree's plot and number.
-- Printing the reports, including that the printed money adds up across and down.
+- Printing the reports, including that the first line has the cruise's acres, plots and design, and
+  that the printed money adds up across and down.
 - That another project can add the library and call it.
 
 Logs, tree counts, volumes, every line of money and the figures of `--error` are also compared with an

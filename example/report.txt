@@ -1,3 +1,5 @@
+Stand of 32.5 acres, from 4 plots with a prism of 20
+
 Species      Trees  Product  Sound volume
 red oak        291  veneer       6,709.78  board feet
                     sawlog      37,063.75  board feet

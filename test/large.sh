@@ -1,7 +1,9 @@
 #!/bin/sh
 # Appraises 10,000 trees on 5,000 plots. They're the example's four plots over and over, so the
-# averages, and with them the whole report, have to come out the same.
+# averages, and with them all of the report but its count of plots, have to come out the same.
 set -e
+
+with_5000_plots() { sed '1s/from 4 plots/from 5,000 plots/'; }
 
 work=$(mktemp -d)
 trap 'rm -rf "$work"' EXIT
@@ -16,12 +18,13 @@ json.dump(cruise, sys.stdout)
 PYTHON
 
 "$PROGRAM" example/tables.json example/sale.json "$work/cruise.json" > "$work/out"
-diff example/report.txt "$work/out"
+with_5000_plots < example/report.txt > "$work/report"
+diff "$work/report" "$work/out"
 
 # The plots vary as much as the example's, so its error of 63,744.47 shrinks by 1.645 / 2.353 for t,
 # and by the root of 3 / 4,999 for their number.
 "$PROGRAM" --error example/tables.json example/sale.json "$work/cruise.json" > "$work/out"
-head -n "$(wc -l < example/report.txt)" "$work/out" | diff example/report.txt -
+head -n "$(wc -l < "$work/report")" "$work/out" | diff "$work/report" -
 tr -s ' ' < "$work/out" | grep -qx 'Standing value 55,412.58 1,091.71 2.0 54,320.87 56,504.29 196'
 test "$(sed '1,/^Plot  /d' "$work/out" | wc -l)" -eq 5000
 
@@ -29,8 +32,8 @@ test "$(sed '1,/^Plot  /d' "$work/out" | wc -l)" -eq 5000
 sed 's/"lengths"/"scaling": "nearest", &/' example/sale.json > "$work/sale.json"
 "$PROGRAM" example/tables.json "$work/sale.json" example/cruise.json > "$work/expected"
 "$PROGRAM" example/tables.json "$work/sale.json" "$work/cruise.json" > "$work/out"
-diff "$work/expected" "$work/out"
-if cmp -s example/report.txt "$work/out"; then
+with_5000_plots < "$work/expected" | diff - "$work/out"
+if cmp -s "$work/report" "$work/out"; then
   echo "the scaling changed nothing" >&2
   exit 1
 fi

@@ -47,10 +47,11 @@ fn report_on(tables: Tables, sale: Sale, sample: Cruise, options: Options) -> Te
 
   if options.error {
     goal = options.goal()
-    return report.of_reliability(timber.appraise_with_error(tables, sale, sample, goal), goal)
+    found = timber.appraise_with_error(tables, sale, sample, goal)
+    return report.of_reliability(found, sample, goal)
   }
 
-  report.of_appraisal(timber.appraise(tables, sale, sample))
+  report.of_appraisal(timber.appraise(tables, sale, sample), sample)
 }
 
 fn run(options: Options) {

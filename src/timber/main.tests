@@ -430,7 +430,8 @@ data Errors { title: Text, rows: List<Text>, plots: List<Text> }
 
 fn errors_in(ran: CommandResult) -> Errors {
   expect ran.exit_code == 0 and ran.stderr == ""
-  [_, _, errors, plots] = ran.stdout.split_text("\n\n").list() else panic("there are four tables")
+  [_, _, _, errors, plots] =
+    ran.stdout.split_text("\n\n").list() else panic("there's a heading, and four tables")
   Errors {
     title: errors.lines()[0],
     rows: errors.lines()[2..].map(line => cells_of(line)),

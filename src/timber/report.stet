@@ -1,9 +1,30 @@
 // Lays out the library's answers as plain-text tables.
-import timber { Appraisal, CutTree, Goal, Interval, Log, PlotValue, Reliability, Statement, Usd }
+import timber {
+  Appraisal, Cruise, CutTree, Goal, Interval, Log, PlotValue, Reliability, Statement, Usd,
+}
 import unicode { Align }
 
-// Returns a table of the stand's trees and volumes, and then one of its money.
-pub fn of_appraisal(found: Appraisal) -> Text { "{volume_table(found)}\n{money_table(found)}" }
+// Returns a line on the cruise, a table of the stand's trees and volumes, and one of its money.
+pub fn of_appraisal(found: Appraisal, sample: Cruise) -> Text {
+  "{heading(sample)}\n\n{volume_table(found)}\n{money_table(found)}"
+}
+
+// Shows what the sample was scaled up by, since only a reader can tell that it was mistyped.
+fn heading(sample: Cruise) -> Text {
+  design = match sample.design {
+    :fixed_acres(size) => "of {in_acres(size.text())}"
+    :prism(factor) => "with a prism of {in_full(factor.text())}"
+  }
+
+  "Stand of {in_acres(sample.acres.text())}, from {sample.plots.size.with_noun("plot")} {design}"
+}
+
+fn in_full(number: Str) -> Text { number.without_trailing_zeros().with_commas() }
+
+fn in_acres(number: Str) -> Text {
+  area = in_full(number)
+  if area == "1" { "1 acre" } else { "{area} acres" }
+}
 
 fn volume_table(found: Appraisal) -> Text {
   var rows: List<List<Text>> = [["Species", "Trees", "Product", "Sound volume"]]
@@ -52,8 +73,8 @@ fn money_row(label: Str, money: Statement) -> List<Text> {
 }
 
 // Returns the usual report, then a table of its sampling errors, and then one of the plots.
-pub fn of_reliability(found: Reliability, goal: Goal) -> Text {
-  "{of_appraisal(found.appraisal)}\n{error_table(found, goal)}\n{plot_table(found.plots)}"
+pub fn of_reliability(found: Reliability, sample: Cruise, goal: Goal) -> Text {
+  "{of_appraisal(found.appraisal, sample)}\n{error_table(found, goal)}\n{plot_table(found.plots)}"
 }
 
 fn error_table(found: Reliability, goal: Goal) -> Text {

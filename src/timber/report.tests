@@ -1,4 +1,5 @@
 import timber { ProductVolume, SpeciesValue }
+import ../samples { cruise_of }
 
 test "the report has a line for each product, and one of money for each species" {
   money = Statement {
@@ -18,7 +19,9 @@ test "the report has a line for each product, and one of money for each species"
     SpeciesValue { name: "elm", trees: 33.5, volumes: [], money: Statement {} },
     SpeciesValue { name: "oak", trees: 1200, volumes, money },
   ]
-  expect of_appraisal(Appraisal { species, total: money }).lines() == [
+  expect of_appraisal(Appraisal { species, total: money }, cruise_of([[], []])).lines() == [
+    "Stand of 10 acres, from 2 plots of 0.1 acres",
+    "",
     "Species  Trees  Product  Sound volume",
     "elm         34  none",
     "oak      1,200  saw         12,100.00  board feet",
