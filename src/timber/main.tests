@@ -834,3 +834,30 @@ test "any report shows the acres, plots and design that it came from" (
     }
   }
 }
+
+// Returns the Product of each row of the report's first table, and then of each row of --logs.
+fn Woodlot.products(self) -> (List<Text>, List<Text>) {
+  table = @run().stdout.split_text("\n\n").list()[1]
+  (column_of(table, 2), column_of(@run("--logs").stdout, 3))
+}
+
+fn column_of(table: Str, column: Size) -> List<Text> {
+  table.lines()[1..].map(line => Text(cells_of(line).split_text("; ").list()[column]))
+}
+
+test "a species with no price says so, and is valued at nothing" with scenarios {
+  woodlot = plot_of([oak, oak_of("8"), ash])
+  expect woodlot.products() == (["no price", "sawlog"], ["sawlog", "none", "no price"])
+  expect woodlot.run().stdout.lines().last_items(3).map(line => cells_of(line)) == [
+    "ash; 0.00; 0.00; 0.00; 0.00; 0.00; 0.00; 0.00",
+    "oak; 256.00; 0.00; 0.00; 0.00; 0.00; 0.00; 256.00",
+    "Total; 256.00; 0.00; 0.00; 0.00; 0.00; 0.00; 256.00",
+  ]
+  expect woodlot.worth() == "256.00"
+}
+
+test "a price of 0 is a price" with scenarios {
+  var woodlot = plot_of([oak, oak_of("8"), ash])
+  woodlot.sale = woodlot.sale.replace(`"oak"`, `"ash": 0, "oak"`)
+  expect woodlot.products() == (["none", "sawlog"], ["sawlog", "none", "none"])
+}
