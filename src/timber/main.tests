@@ -861,3 +861,34 @@ test "a price of 0 is a price" with scenarios {
   woodlot.sale = woodlot.sale.replace(`"oak"`, `"ash": 0, "oak"`)
   expect woodlot.products() == (["none", "sawlog"], ["sawlog", "none", "none"])
 }
+
+// Leaves out about half of the prices, and makes some of the others 0.
+fn job_with_few_prices(seed: u64) -> Job {
+  var job = drawn.job(seed), rng = random.new(seed)
+  for name in job.sale.products.keys() {
+    edit prices = job.sale.products[name].prices
+    for species in prices.keys() {
+      if rng.chance(0.3) { prices[species] = 0 }
+      if rng.chance(0.5) { _ = prices.swap_remove(species) }
+    }
+  }
+
+  job
+}
+
+test "in every report, a species reads \"no price\" just when no product has a price for it" (
+  seed: u64,
+) with scenarios {
+  job = job_with_few_prices(seed)
+  (flag, column) = each(("", 0), ("--error", 0), ("--logs", 2))
+  if flag == "--error" and job.sample.plots.size == 1 { return }
+
+  rows = printed_for(job, "{flag} tables sale cruise")
+  unpriced = rows.filter(row => row.last_items(2) == ["no", "price"]).map(row => row[column])
+  expected = job.sample.plots.values()
+    .flat_map(trees => trees.map(tree => tree.species))
+    .filter(species => job.sale.products.all((_, product) => not product.prices.has(species)))
+
+  // --logs has a row for each tree, and the report one for each species.
+  expect unpriced == if flag == "--logs" { expected } else { Set.of(expected).keys().sorted() }
+}
