@@ -25,6 +25,7 @@
 15. A sale with no `"nearest"` product gets exactly the answers that it got before there was `scaling`.
 16. No job is valued with a margin or a defect's loss between 0 and 1.
 17. The report shows the acres, plots and design that its figures came from.
+18. A species reads "no price" just when no product has a price for it.
 
 ## Other rules
 - The units are US ones: inches, feet, acres, miles and dollars.
@@ -47,8 +48,7 @@
   average of that along its length, rounded once to 0.01%, and the logs are chosen by it.
 - Defects that only add up to 100% don't have to be cut out. A single one of 100% does.
 - Felling and hauling are charged on a log's whole volume, sound or not.
-- A species that's measured or priced must have a taper table, and names must match exactly. One
-  with no price is listed with no value.
+- A species that's measured or priced must have a taper table, and names must match exactly.
 - A log's volume and money are kept to a millionth. Its price and costs are rounded down to that.
 - A species' trees, volumes and lines of money are each rounded to a hundredth after scaling up,
   with halves going up. Before that, only a prism's amounts per acre are rounded, to 13 places. The

@@ -88,6 +88,9 @@ loss averaged along a log may still be below 1%.
   `max_diameter`? at the large end, `worst_grade`?, `prices` by species, `felling`, `miles` to the
   mill and `hauling_per_mile`. Prices and costs are in dollars for a thousand board feet, a hundred
   cubic feet, a cord or a ton. For a second mill, add a second product.
+- A species that no product has a price for is valued at nothing, and its Product reads "no price", in
+  the report and in `--logs`. One that has a price, even of 0, but no logs reads "none". A price that's
+  forgotten at only some mills can't be noticed.
 - `scaling` is how the mill takes a log's small end to a whole inch, to read its volume. By default
   it's `"down"`, where 12.0 to 12.9 is a 12-inch log. With `"nearest"`, 11.5 to 12.4 is. Each product
   has its own, in any unit, and the logs are chosen by what each mill would then pay. A log whose whole
@@ -113,7 +116,8 @@ Add it to a project with `stet add DIR woodlot/timber`, where DIR is this folder
 output, and [timber.stet](timber.stet) lists all that it offers. Build a `Tables`, a `Sale` and a
 `Cruise`, or read them from JSON, and call `appraise`. `cut_sample` returns the logs themselves.
 Both fail with `OversizedPlots` if the plots cover more than the stand, however the cruise was made.
-A `Product`'s `scaling` is `:down` unless you set it to `:nearest`.
+A `Product`'s `scaling` is `:down` unless you set it to `:nearest`. A `Sale`'s `priced_species()` tells
+a species with no price from one with no logs.
 
     import json
     import woodlot/timber { Cruise, Sale, Tables }
@@ -189,6 +193,8 @@ Of `appraise_with_error`, whenever it gives an answer:
 It's also proved that `appraise_with_error` refuses a single plot unless it covers the whole stand, and
 refuses no other cruise for having too few plots.
 
+`priced_species` is proved to give just the species that some product has a price for.
+
 The proofs don't cover a call that panics, as on an overflow, or that runs out of memory.
 
 ## What's only tested
@@ -204,8 +210,8 @@ The proofs don't cover a call that panics, as on an overflow, or that runs out o
 - That a product with no `scaling` scales down, so that a sale without it keeps its answers.
 - The prism's constant, 576 / pi, which the claim repeats.
 - Reading the files, and what a refusal says, including a tree's plot and number.
-- Printing the reports, including that the first line has the cruise's acres, plots and design, and
-  that the printed money adds up across and down.
+- Printing the reports, including that the first line has the cruise's acres, plots and design,
+  which rows read "no price", and that the printed money adds up across and down.
 - That another project can add the library and call it.
 
 Logs, tree counts, volumes, every line of money and the figures of `--error` are also compared with an

@@ -109,6 +109,20 @@ spec fn has_length(tables: Tables, product: Product, length: LogLength) -> Bool 
   tables.volumes.get(product.volume_table) is some(table) and table.lengths.has(length)
 }
 
+// Returns each species that some product has a price for, even a price of 0.
+pub fn Sale.priced_species(self) -> Set<Text> {
+  claim every species: Text {
+    result.has(species) == any _, product in @products { product.prices.has(species) }
+  }
+
+  var priced = Set<Text>()
+  for _, product in @products {
+    for species, _ in product.prices { priced.add(species) }
+  }
+
+  priced
+}
+
 // Returns every offer for a species, in the order of the products and of their lengths.
 internal fn Sale.offers(self, tables: Tables, species: Str) -> List<Offer> {
   claim if succeeds { are_offers(tables, self, species, result) }

@@ -42,16 +42,16 @@ fn load<T: Json + Owned>(file: cli.File) -> T {
 
 fn report_on(tables: Tables, sale: Sale, sample: Cruise, options: Options) -> Text {
   if options.logs {
-    return report.of_logs(timber.cut_sample(tables, sale, sample))
+    return report.of_logs(timber.cut_sample(tables, sale, sample), sale)
   }
 
   if options.error {
     goal = options.goal()
     found = timber.appraise_with_error(tables, sale, sample, goal)
-    return report.of_reliability(found, sample, goal)
+    return report.of_reliability(found, sale, sample, goal)
   }
 
-  report.of_appraisal(timber.appraise(tables, sale, sample), sample)
+  report.of_appraisal(timber.appraise(tables, sale, sample), sale, sample)
 }
 
 fn run(options: Options) {

@@ -161,7 +161,9 @@ test "--logs prints every log of every tree" (seed: u64) with scenarios {
   for each in timber.cut_sample(job.tables, job.sale, job.sample) {
     start: List<Text> = [each.plot, "{each.number}", each.species]
     if each.logs.is_empty() {
-      expect rows[next] == start + ["none"]
+      is_priced = job.sale.products.any((_, product) => product.prices.has(each.species))
+      product: List<Text> = if is_priced { ["none"] } else { ["no", "price"] }
+      expect rows[next] == start + product
       next += 1
     }
 

@@ -1,12 +1,12 @@
 // Lays out the library's answers as plain-text tables.
 import timber {
-  Appraisal, Cruise, CutTree, Goal, Interval, Log, PlotValue, Reliability, Statement, Usd,
+  Appraisal, Cruise, CutTree, Goal, Interval, Log, PlotValue, Reliability, Sale, Statement, Usd,
 }
 import unicode { Align }
 
 // Returns a line on the cruise, a table of the stand's trees and volumes, and one of its money.
-pub fn of_appraisal(found: Appraisal, sample: Cruise) -> Text {
-  "{heading(sample)}\n\n{volume_table(found)}\n{money_table(found)}"
+pub fn of_appraisal(found: Appraisal, sale: Sale, sample: Cruise) -> Text {
+  "{heading(sample)}\n\n{volume_table(found, sale)}\n{money_table(found)}"
 }
 
 // Shows what the sample was scaled up by, since only a reader can tell that it was mistyped.
@@ -26,11 +26,21 @@ fn in_acres(number: Str) -> Text {
   if area == "1" { "1 acre" } else { "{area} acres" }
 }
 
-fn volume_table(found: Appraisal) -> Text {
+// Returns the Product of a species or a tree that has no logs. A forgotten price mustn't look like
+// trees that are too poor to sell.
+fn no_product(species: Str, priced: Set<Text>) -> Text {
+  if priced.has(species) { "none" } else { "no price" }
+}
+
+fn volume_table(found: Appraisal, sale: Sale) -> Text {
+  priced = sale.priced_species()
   var rows: List<List<Text>> = [["Species", "Trees", "Product", "Sound volume"]]
   for species in found.species {
     trees = species.trees.to_int(:half_up).with_commas()
-    if species.volumes.is_empty() { rows.push([species.name, trees, "none"]) }
+    if species.volumes.is_empty() {
+      rows.push([species.name, trees, no_product(species.name, priced)])
+    }
+
     for index, each in species.volumes {
       start: List<Text> = if index == 0 { [species.name, trees] } else { ["", ""] }
       rows.push(start + [each.product, each.volume.text().with_commas(), each.unit.label])
@@ -73,8 +83,9 @@ fn money_row(label: Str, money: Statement) -> List<Text> {
 }
 
 // Returns the usual report, then a table of its sampling errors, and then one of the plots.
-pub fn of_reliability(found: Reliability, sample: Cruise, goal: Goal) -> Text {
-  "{of_appraisal(found.appraisal, sample)}\n{error_table(found, goal)}\n{plot_table(found.plots)}"
+pub fn of_reliability(found: Reliability, sale: Sale, sample: Cruise, goal: Goal) -> Text {
+  usual = of_appraisal(found.appraisal, sale, sample)
+  "{usual}\n{error_table(found, goal)}\n{plot_table(found.plots)}"
 }
 
 fn error_table(found: Reliability, goal: Goal) -> Text {
@@ -121,7 +132,8 @@ fn plot_table(plots: [PlotValue]) -> Text {
 }
 
 // Returns a line for each log of each measured tree, for checking in the woods.
-pub fn of_logs(trees: [CutTree]) -> Text {
+pub fn of_logs(trees: [CutTree], sale: Sale) -> Text {
+  priced = sale.priced_species()
   var rows: List<List<Text>> = [
     [
       "Plot", "Tree", "Species", "Product", "From", "To", "Length", "Small end", "Sound volume",
@@ -130,7 +142,7 @@ pub fn of_logs(trees: [CutTree]) -> Text {
   ]
   for tree in trees {
     start: List<Text> = [tree.plot, "{tree.number}", tree.species]
-    if tree.logs.is_empty() { rows.push(start + ["none"]) }
+    if tree.logs.is_empty() { rows.push(start + [no_product(tree.species, priced)]) }
     for log in tree.logs { rows.push(start + log_cells(log)) }
   }
 
