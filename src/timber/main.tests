@@ -894,3 +894,15 @@ test "in every report, a species reads \"no price\" just when no product has a p
   // --logs has a row for each tree, and the report one for each species.
   expect unpriced == if flag == "--logs" { expected } else { Set.of(expected).keys().sorted() }
 }
+
+const says_nothing = "needs a loss or a grade"
+
+test "a defect that gives neither a loss nor a grade is refused" with scenarios {
+  expect plot_of([oak_with(each(`{"from": 7, "to": 9}`, `{}`))]).run(each("", "--logs", "--error"))
+    == refusal_of("cruise: plot 1, tree 1: defect 1: {says_nothing}")
+}
+
+test "a loss of 0 or a grade of 1 is enough for a defect" with scenarios {
+  (given, worth) = each((`"loss": 0`, "256.00"), (`"grade": 1`, "256.00"), (`"loss": 100`, "0.00"))
+  expect plot_of([oak_with("\{\"from\": 7, \"to\": 9, {given}}")]).worth() == worth
+}
