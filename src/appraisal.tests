@@ -153,6 +153,18 @@ test "a margin or a loss between 0 and 1 can't be read, built or set" {
   })
 }
 
+test "a defect that gives neither a loss nor a grade can't be read or built" {
+  sim.allow_panics(1)
+  expect is_stopped(() => stems.Defect { from: 7, to: 9 }.from == 7)
+  expect not is_stopped(() => stems.Defect { from: 7, to: 9, loss: 0 }.from == 7)
+  expect not is_stopped(() => stems.Defect { from: 7, to: 9, grade: 1 }.from == 7)
+
+  // This reader skips a misspelled name, which leaves the defect with nothing.
+  rotten = json.encode(cruise_of([[tree("oak", [stems.Defect { loss: 50 }])]]))
+  expect json.try_decode<Cruise>(rotten) is not none
+  expect json.try_decode<Cruise>(rotten.replace("loss", "los")) is none
+}
+
 test "a stand with nothing to sell is worth less than nothing, by the cost of the roads" {
   bare = appraise(tables(), sale(), cruise_of([[], []]))
   expect bare.species.is_empty() and bare.total.value() == -1000

@@ -906,3 +906,25 @@ test "a loss of 0 or a grade of 1 is enough for a defect" with scenarios {
   (given, worth) = each((`"loss": 0`, "256.00"), (`"grade": 1`, "256.00"), (`"loss": 100`, "0.00"))
   expect plot_of([oak_with("\{\"from\": 7, \"to\": 9, {given}}")]).worth() == worth
 }
+
+// A spreadsheet writes an empty cell as null. Only a defect's `to` may be that.
+test "a defect is valued just when it gives a loss or a grade, whichever fields it has"
+    with scenarios {
+  from = each("", `"from": 7`)
+  to = each("", `"to": 9`, `"to": null`)
+  loss = each("", `"loss": 0`, `"loss": 40`, `"loss": null`)
+  grade = each("", `"grade": 1`, `"grade": 2`, `"grade": null`)
+  fields = [from, to, loss, grade].filter(field => not field.is_empty()).join(", ")
+  ran = plot_of([oak, oak_with("\{\"grade\": 2}, \{{fields}}")]).run()
+
+  place = "cruise: plot 1, tree 2: defect 2"
+  if loss.contains("null") {
+    expect ran == refusal_of("{place}, loss: is null")
+  } else if grade.contains("null") {
+    expect ran == refusal_of("{place}, grade: is null")
+  } else if loss.is_empty() and grade.is_empty() {
+    expect ran == refusal_of("{place}: {says_nothing}")
+  } else {
+    expect (total_of(ran)[7] == "512.00") == (loss != `"loss": 40`)
+  }
+}
