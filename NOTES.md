@@ -23,7 +23,8 @@
 13. Plots that cover the whole stand have no error.
 14. A log's volume is read at the inch that its own product's scaling gives.
 15. A sale with no `"nearest"` product gets exactly the answers that it got before there was `scaling`.
-16. No job is valued with a margin or a defect's loss between 0 and 1.
+16. No job is valued with a margin or a defect's loss between 0 and 1, or with a defect that gives
+    neither loss nor grade.
 17. The report shows the acres, plots and design that its figures came from.
 18. A species reads "no price" just when no product has a price for it.
 
@@ -47,6 +48,7 @@
 - At each height, the losses of the defects there add up, to at most 100%. A log's loss is the
   average of that along its length, rounded once to 0.01%, and the logs are chosen by it.
 - Defects that only add up to 100% don't have to be cut out. A single one of 100% does.
+- A defect's `to` may be null, but its `loss` and `grade` may not.
 - Felling and hauling are charged on a log's whole volume, sound or not.
 - A species that's measured or priced must have a taper table, and names must match exactly.
 - A log's volume and money are kept to a millionth. Its price and costs are rounded down to that.

@@ -108,7 +108,8 @@ loss averaged along a log may still be below 1%.
 - A tree has `species`, `dbh`, total `height`, `usable_height`? above the ground, and `defects`?.
 - A defect runs `from`? one height `to`? another, and by default covers the whole stem. It has a
   `loss`? in percent, where 100 means that it must be cut out, and a `grade`?, where 1 is the best.
-  Wood with no defect is grade 1.
+  It needs at least one of the two, and `"loss": 0` or `"grade": 1` will do. Wood is sound and of
+  grade 1 unless a defect says otherwise.
 
 ## As a library
 
@@ -116,7 +117,8 @@ Add it to a project with `stet add DIR woodlot/timber`, where DIR is this folder
 output, and [timber.stet](timber.stet) lists all that it offers. Build a `Tables`, a `Sale` and a
 `Cruise`, or read them from JSON, and call `appraise`. `cut_sample` returns the logs themselves.
 Both fail with `OversizedPlots` if the plots cover more than the stand, however the cruise was made.
-A `Product`'s `scaling` is `:down` unless you set it to `:nearest`. A `Sale`'s `priced_species()` tells
+A `Product`'s `scaling` is `:down` unless you set it to `:nearest`. A `Defect`'s `loss` and `grade` are
+optionals, and one of them has to be set. A `Sale`'s `priced_species()` tells
 a species with no price from one with no logs.
 
     import json
@@ -226,3 +228,4 @@ breaks one fails, and building it panics.
 - The input's ranges, and that its tables are in order and a taper never widens.
 - That a tree's usable height and defects are within its height.
 - That no margin or defect's loss is between 0 and 1.
+- That each defect gives a loss or a grade.

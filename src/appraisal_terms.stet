@@ -23,7 +23,7 @@ spec fn are_on_tables(tables: Tables, sale: Sale, sample: Cruise) -> Bool {
 spec fn has_no_fractions(sale: Sale, sample: Cruise) -> Bool {
   not (0 < sale.margin < 1) and every _, trees in sample.plots {
     every tree in trees {
-      every defect in tree.defects { not (0 < defect.loss < 1) }
+      every defect in tree.defects { not (0 < (defect.loss else 0) < 1) }
     }
   }
 }

@@ -122,12 +122,16 @@ fn draw_tree(edit rng: Rng) -> Tree {
   var defects = List<Defect>()
   for _ in 0..rng.below(4) {
     from = rng.below(height)
-    defects.push(Defect {
+    var defect = Defect {
       from: Feet.units(from),
       to: if rng.chance(0.8) { Feet.units(min(from + rng.between(1, 150), height)) } else { none },
       loss: if rng.chance(0.2) { 100 } else { draw_percent(edit rng, 10_000) },
       grade: rng.between(1, 4),
-    })
+    }
+
+    // Some give only one of the two.
+    if from % 5 == 0 { defect.loss = none } else if from % 5 == 1 { defect.grade = none }
+    defects.push(defect)
   }
 
   Tree {

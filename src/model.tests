@@ -43,7 +43,7 @@ fn wood_lost(tree: Tree, bottom: Int, top: Int) -> Int {
         high = min(high, defect.from.units)
       } else if low < end {
         high = min(high, end)
-        losses += defect.loss.units
+        if defect.loss is some(loss) { losses += loss.units }
       }
     }
 
@@ -79,7 +79,8 @@ pub fn log_at(
   for defect in tree.defects {
     shared = min(top, (defect.to else tree.height).units) - max(bottom, defect.from.units)
     if shared <= 0 { continue }
-    if defect.loss == 100 or defect.grade > (product.worst_grade else 99) { return none }
+    if defect.loss is some(loss) and loss == 100 { return none }
+    if defect.grade is some(grade) and grade > (product.worst_grade else 99) { return none }
   }
 
   sound = 1.0 - (F64(wood_lost(tree, bottom, top)) / F64(top - bottom)).round() / 10_000.0

@@ -1,4 +1,5 @@
 // A measured tree, and the stem that can be cut from it.
+import json { Json }
 import ./taper { Taper }
 import ./units { Dbh, Feet, Grade, Inches, Percent, TreeHeight, WrittenPercent }
 
@@ -13,13 +14,49 @@ pub data Tree {
     defects.all(defect => defect.from < height and (defect.to else 0) <= height),
     "a defect is above the tree's height"
 
-// A faulty stretch of the stem. With no heights, it's the whole stem.
+// A faulty or a graded stretch of the stem. With no heights, it's the whole stem.
 pub data Defect {
   from: Feet = 0,
   to: Feet? = none,
-  loss: WrittenPercent = 0,  // how much of this stretch is unsound. At 100, it has to be cut out
-  grade: Grade = 1,          // the best grade of a log that includes any of this stretch
-} where to is not some(top) or from < top, "a defect's from has to be below its to"
+  loss: WrittenPercent? = none,  // how much of it is unsound. At 100, it has to be cut out
+  grade: Grade? = none,          // the best grade of a log that includes any of it
+}
+  where to is not some(top) or from < top, "a defect's from has to be below its to",
+    loss is not none or grade is not none, "needs a loss or a grade"
+
+// A Defect as it's written in JSON, where `to` may be null but `loss` and `grade` may not. A loss
+// that a spreadsheet left empty would otherwise pass for sound wood.
+data WrittenDefect {
+  from: Feet = 0,
+  to: Feet?? = none,
+  loss: WrittenPercent? = none,
+  grade: Grade? = none,
+} where to is not some(some(top)) or from < top, "a defect's from has to be below its to"
+
+pub WrittenDefect is Json { null_is_none = false }
+
+pub Defect is StandIn {
+  fn stand_in(self) -> WrittenDefect {
+    WrittenDefect { from: @from, to: @to.map(top => some(top)), loss: @loss, grade: @grade }
+  }
+
+  rejection = "needs a loss or a grade"
+
+  fn from_stand_in(take written: WrittenDefect) -> Defect? {
+    if written.loss is none and written.grade is none { return none }
+
+    Defect {
+      from: written.from,
+      to: written.to else none,
+      loss: written.loss,
+      grade: written.grade,
+    }
+  }
+}
+
+// With no loss the wood is sound, and with no grade it's of the best.
+fn Defect.unsound(self) -> Percent { @loss else 0 }
+fn Defect.best_grade(self) -> Grade { @grade else 1 }
 
 // Returns how much of the stretch from `bottom` to `top` has this defect, in tenths of a foot.
 fn Defect.overlap(self, bottom: Feet, top: Feet) -> Int {
@@ -87,8 +124,9 @@ fn running_losses(defects: [Defect], top: Feet) -> List<Int> {
   for at in 0..top.units {
     invariant are_running_losses(defects, Feet.units(at), lost_below)
 
-    losses =
-      defects.sum(defect => defect.overlap(Feet.units(at), Feet.units(at + 1)) * defect.loss.units)
+    losses = defects.sum(
+      defect => defect.overlap(Feet.units(at), Feet.units(at + 1)) * defect.unsound().units
+    )
     lost_below.push(lost_below[at] + min(losses, Percent(100).units))
   }
 
@@ -109,7 +147,8 @@ pub fn Stem.is_fit(self, bottom: Feet, top: Feet, worst_grade: Grade?) -> Bool {
 
   @defects.all(defect => {
     defect.overlap(bottom, top) == 0
-      or (defect.loss < 100 and defect.grade <= (worst_grade else defect.grade))
+      or (defect.unsound() < 100
+        and (worst_grade is not some(worst) or defect.best_grade() <= worst))
   })
 }
 
@@ -134,7 +173,8 @@ pub fn Stem.loss(self, bottom: Feet, top: Feet) -> Percent {
 pub spec fn is_clear(defects: [Defect], bottom: Feet, top: Feet, worst_grade: Grade?) -> Bool {
   every defect in defects {
     if tenths_covered(defect, bottom, top) > 0 {
-      defect.loss != 100 and (worst_grade is not some(worst) or defect.grade <= worst)
+      (defect.loss else 0) != 100
+        and (worst_grade is not some(worst) or (defect.grade else 1) <= worst)
     }
   }
 }
@@ -151,7 +191,10 @@ spec fn lost_between(defects: [Defect], bottom: Int, top: Int) -> Int {
 
 // The loss of one tenth of a foot, in hundredths of a percent. It's at most all of that tenth.
 spec fn loss_at(defects: [Defect], at: Int) -> Int {
-  min(defects.sum(defect => if covers(defect, at) { defect.loss.units } else { 0 }), 10_000)
+  min(
+    defects.sum(defect => if covers(defect, at) { (defect.loss else 0).units } else { 0 }),
+    10_000,
+  )
 }
 
 spec fn are_running_losses(defects: [Defect], top: Feet, lost_below: [Int]) -> Bool {

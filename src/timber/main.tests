@@ -313,22 +313,24 @@ const awkward: List<Text> = [
   "long ".repeat(60),
 ]
 
-table TreeDamage   | before: Str   | after: Str                                | field: Str {
-  out_of_range     | "20"          | "501"                                     | "dbh"
-  wrong_type       | `"oak"`       | "[7]"                                     | "species"
-  missing          | `"dbh": 20, ` | ""                                        | "dbh"
-  unknown          | "dbh"         | "x[3].y"                                  | "x[3].y"
-  repeated         | "}"           | `, "dbh": 20}`                            | "dbh"
-  not_an_object    | oak           | "7"                                       | ""
-  not_json         | "20"          | ".5"                                      | "dbh"
-  no_comma         | "20,"         | "20"                                      | ""
-  half_a_character | "oak"         | `\ud800`                                  | "species"
-  null_defects     | "}"           | `, "defects": null}`                      | "defects"
-  bad_grade        | "}"           | `, "defects": [{"to": 1}, {"grade": 0}]}` | "defect 2, grade"
-  empty_defect     | "}"           | `, "defects": [{"to": 0}]}`               | "defect 1"
-  defect_past_tip  | "}"           | `, "defects": [{"to": 17}]}`              | ""
-  no_taper         | "oak"         | "ash"                                     | ""
-  off_table        | "20"          | "30"                                      | ""
+table TreeDamage   | before: Str   | after: Str                              | field: Str {
+  out_of_range     | "20"          | "501"                                   | "dbh"
+  wrong_type       | `"oak"`       | "[7]"                                   | "species"
+  missing          | `"dbh": 20, ` | ""                                      | "dbh"
+  unknown          | "dbh"         | "x[3].y"                                | "x[3].y"
+  repeated         | "}"           | `, "dbh": 20}`                          | "dbh"
+  not_an_object    | oak           | "7"                                     | ""
+  not_json         | "20"          | ".5"                                    | "dbh"
+  no_comma         | "20,"         | "20"                                    | ""
+  half_a_character | "oak"         | `\ud800`                                | "species"
+  null_defects     | "}"           | `, "defects": null}`                    | "defects"
+  bad_grade        | "}"           | `, "defects": [{"loss": 1}, {"grade": 0}]}` | "defect 2, grade"
+  empty_defect     | "}"           | `, "defects": [{"to": 0, "loss": 5}]}`  | "defect 1"
+  silent_defect    | "}"           | `, "defects": [{"to": 4}]}`             | "defect 1"
+  fraction_lost    | "}"           | `, "defects": [{"loss": 0.125}]}`       | "defect 1, loss"
+  defect_past_tip  | "}"           | `, "defects": [{"to": 17, "loss": 5}]}` | ""
+  no_taper         | "oak"         | "ash"                                   | ""
+  off_table        | "20"          | "30"                                    | ""
 }
 
 type TreeCount = Int where 0 <= it <= 11
@@ -349,7 +351,7 @@ test "any mistake in any tree is put down to its plot and its number" (
 ) with scenarios {
   var rng = random.new(seed)
   plot = name + awkward[rng.below(awkward.size)]
-  good = oak_with(`{"to": 4}, {"grade": 2}`)
+  good = oak_with(`{"to": 4, "loss": 5}, {"grade": 2}`)
   trees = List.filled(trees_before, good) + [oak.replace(damage.before, damage.after), good]
   comma = if is_on_many_lines { ",\r\n\t" } else { "," }
   plots: List<Text> = [

@@ -44,7 +44,8 @@ test "a damaged or cut-off cruise is described with no panic and no star" (
   byte: u8,
   is_cut_off: Bool,
 ) {
-  var source = concat([start, oak.replace("}", `, "defects": [{"to": 4}]}`), `], "B\"": []}}`])
+  var source =
+    concat([start, oak.replace("}", `, "defects": [{"to": 4, "loss": 5}]}`), `], "B\"": []}}`])
   source[Int(at) % source.size] = byte
   if is_cut_off { source.truncate(Int(at) % source.size + 1) }
   expect not message_for(source).has('*') or byte == '*'
