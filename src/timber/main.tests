@@ -930,3 +930,12 @@ test "a defect is valued just when it gives a loss or a grade, whichever fields 
     expect (total_of(ran)[7] == "512.00") == (loss != `"loss": 40`)
   }
 }
+
+const only_one_design =
+  `cruise: "design": takes only one of fixed_acres and prism, and nothing else`
+
+test "a cruise with two designs is told that it may have only one" with scenarios {
+  design = each(`"fixed_acres": 1, "prism": 20`, `"prism": 20, "fixed_acres": 1`)
+  expect run_on(cruise_with(oak, "1", design, 1), each("", "--logs", "--error"))
+    == refusal_of(only_one_design)
+}
