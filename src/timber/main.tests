@@ -939,3 +939,26 @@ test "a cruise with two designs is told that it may have only one" with scenario
   expect run_on(cruise_with(oak, "1", design, 1), each("", "--logs", "--error"))
     == refusal_of(only_one_design)
 }
+
+table DesignMember | text: Str {
+  fixed_acres      | `"fixed_acres": 1`
+  prism            | `"prism": 20`
+  stray            | `"note": "by the creek, {east}"`
+}
+
+type DesignMembers = List<DesignMember> where 1 <= it.size <= 3
+
+test "a design's good number is never blamed for what's beside it" (
+  members: DesignMembers,
+  is_on_many_lines: Bool,
+) with scenarios {
+  design = members.map(member => member.text).join(if is_on_many_lines { ",\n" } else { "," })
+  ran = run_on(cruise_with(oak, "1", design, 1))
+  if members[0] is :stray {
+    expect ran == refusal_of(`cruise: "design.note": its name must be fixed_acres or prism`)
+  } else if members.size > 1 {
+    expect ran == refusal_of(only_one_design)
+  } else {
+    expect ran.exit_code == 0
+  }
+}
