@@ -100,7 +100,7 @@ loss averaged along a log may still be below 1%.
 
 **Cruise**
 - The stand's `acres`, and its `design`: `{"fixed_acres": 0.2}`, or `{"prism": 20}` with the basal
-  area factor.
+  area factor, but not both.
 - Fixed plots, counting the empty ones, may together cover the whole stand, as a full tally does, but
   no more. A cruise whose plots cover more is refused, with both areas. A wrong plot size that still
   fits can't be noticed, so check it in the report's first line. A prism cruise has no such limit.

@@ -11,6 +11,12 @@ pub fn describe(error: json.Error, source: [u8]) -> Text {
   offset = error.offset else source.find_invalid_utf8() else return "{error}"
   var steps = steps_to(source, offset)
 
+  // The reader blames a design's number for whatever follows it.
+  if steps is [:member("design"), :member("fixed_acres" | "prism"), ..]
+      and is_design_crowded(source) {
+    return `"design": takes only one of fixed_acres and prism, and nothing else`
+  }
+
   // A missing field's offset is its object's.
   if error.cause is :missing {
     (before, last) = error.path.cut_last('.')
@@ -33,6 +39,16 @@ pub fn describe(error: json.Error, source: [u8]) -> Text {
 
   place = [path_of(steps)] + line
   "\"{place.join(", ")}\": {reason}"
+}
+
+// Says whether the cruise is JSON, and its first design has more than one member.
+fn is_design_crowded(source: [u8]) -> Bool {
+  lenient = json.Options { allow_duplicates: true, keep_deeper_raw: true }
+  cruise = json.parse_with(source, lenient) catch _ { return false }
+  members = cruise.root().as_object() else return false
+  members.first_where(member => member.name == "design") is some(design)
+    and design.value.as_object() is some(given)
+    and given.count() > 1
 }
 
 // Returns the reader's reason, unless that would mislead. `rest` starts at the refused value.

@@ -39,6 +39,14 @@ test "only a percentage is called a fraction" {
   expect message_for(`{"margin": 0.125}`) == "line 1: the name at column 2 isn't allowed here"
 }
 
+test "a design with one member keeps the reader's reason, and so does one that isn't JSON" {
+  expect message_for(`{"design": {"prism": 0}}`)
+    == `"design.prism": must be more than 0 and at most 1000`
+  expect message_for(`{"design": {"prism": [1, 2]}}`) == `"design.prism": must be a number`
+  expect message_for(`{"design": {"prism": .5, "fixed_acres": 1}}`)
+    == "must be JSON, but has a syntax error at byte 21"
+}
+
 test "a damaged or cut-off cruise is described with no panic and no star" (
   at: u8,
   byte: u8,
