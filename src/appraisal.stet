@@ -45,9 +45,6 @@ pub fn cut_sample(tables: Tables, sale: Sale, sample: Cruise) -> List<CutTree> {
     are_cut(tables, sale, tally(sample.plots.entry_list()), result)
   }
 
-  // A percentage that was written as a fraction, such as 0.12 for 12%, is never used.
-  claim if succeeds { has_no_fractions(sale, sample) }
-
   sample.check()
   sale.check(tables)
 

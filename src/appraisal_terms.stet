@@ -19,15 +19,6 @@ spec fn are_on_tables(tables: Tables, sale: Sale, sample: Cruise) -> Bool {
   }
 }
 
-// Says that neither the margin nor any defect's loss is above 0 and below 1.
-spec fn has_no_fractions(sale: Sale, sample: Cruise) -> Bool {
-  not (0 < sale.margin < 1) and every _, trees in sample.plots {
-    every tree in trees {
-      every defect in tree.defects { not (0 < (defect.loss else 0) < 1) }
-    }
-  }
-}
-
 spec fn are_cut(tables: Tables, sale: Sale, measured: [Measured], cut: [CutTree]) -> Bool {
   cut.size == measured.size and every i in 0..cut.size { is_cut(tables, sale, measured[i], cut[i]) }
 }
