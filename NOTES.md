@@ -1,10 +1,7 @@
 # Notes
 
 ## Open questions about the spec
-- **May a mill that scales to the nearest inch take a log that's just under its minimum?** Such a mill
-  buys an 11.5-inch log as a 12-inch one, but the spec says that every log meets its product's minimum
-  diameter (rule 3). That rule is kept, so with a minimum of 12, the log doesn't go to that mill. For a
-  mill that does take it, set `min_diameter` to 11.5.
+None.
 
 ## Rules that must always hold
 1. No wood is sold twice: logs never overlap.
@@ -22,7 +19,7 @@
 12. Roads move the range once, and never widen it.
 13. Plots that cover the whole stand have no error.
 14. A log's volume is read at the inch that its own product's scaling gives.
-15. A sale with no `"nearest"` product gets exactly the answers that it got before there was `scaling`.
+15. A product's `scaling` is `"down"` by default.
 16. No job is valued with a margin or a defect's loss between 0 and 1, or with a defect that gives
     neither loss nor grade.
 17. The report shows the acres, plots and design that its figures came from.
@@ -60,6 +57,8 @@
 - Species are listed in order of name, and their products in the sale's order. A product that a
   species has no log of is left out.
 - A cruise with no plots is refused.
+- Plots cover exactly what their written size says, so six of 0.1667 don't fit in an acre. A full tally
+  can be given as one plot.
 - A JSON syntax error inside a tree's braces is put down to that tree. One anywhere else only has its
   position in the file.
 - A tree is 4.5 to 400 ft tall with a DBH of 1 to 500 in, and a log is at least 1 ft long. Other

@@ -118,8 +118,8 @@ output, and [timber.stet](timber.stet) lists all that it offers. Build a `Tables
 `Cruise`, or read them from JSON, and call `appraise`. `cut_sample` returns the logs themselves.
 Both fail with `OversizedPlots` if the plots cover more than the stand, however the cruise was made.
 A `Product`'s `scaling` is `:down` unless you set it to `:nearest`. A `Defect`'s `loss` and `grade` are
-optionals, and one of them has to be set. A `Sale`'s `priced_species()` tells
-a species with no price from one with no logs.
+optionals, and one of them has to be set. A `Sale`'s `priced_species()` tells a species with no price from
+one with no logs.
 
     import json
     import woodlot/timber { Cruise, Sale, Tables }
@@ -209,7 +209,7 @@ The proofs don't cover a call that panics, as on an overflow, or that runs out o
   Beyond that it no longer changes at three places.
 - That `appraise_with_error` refuses nothing else, apart from a figure that can't be held.
 - That the largest inputs don't overflow.
-- That a product with no `scaling` scales down, so that a sale without it keeps its answers.
+- That a product with no `scaling` scales down.
 - The prism's constant, 576 / pi, which the claim repeats.
 - Reading the files, and what a refusal says, including a tree's plot and number.
 - Printing the reports, including that the first line has the cruise's acres, plots and design,

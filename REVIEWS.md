@@ -74,3 +74,5 @@ These follow README.md or NOTES.md too. Each starts from the example, which is w
 9. **Should a full tally allow for a plot size that four places can't hold?** On 1 acre, six plots of
    0.1667 are refused, as covering 1.0002 acres. Three of 0.3333, with the example's first three plots'
    trees, aren't a full tally, and have an Error of $10.69 on $724.88 before roads.
+
+The owner has since settled these nine questions. README.md and NOTES.md have the rules.
