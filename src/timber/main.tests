@@ -4,6 +4,7 @@ import timber { Amount, Statement, Usd }
 import server/scenarios { CommandResult, read_file, run_command, write_file }
 import ../drawn { Job }
 import ../model
+import ./woodlots { cells_of, oaks }
 
 const example_tables: Str = embed "../../example/tables.json"
 const example_sale: Str = embed "../../example/sale.json"
@@ -234,6 +235,24 @@ test "plots may cover the stand exactly, and an empty one more is too many" with
     == refusal_of("cruise: the plots cover 4.2 acres (21 of 0.2 each), but the stand has only 4")
 }
 
+test "--error refuses plots that cover more than the stand too" with scenarios {
+  woodlot = woodlots.Woodlot {
+    acres: "0.7",
+    design: `"fixed_acres": 0.2`,
+    plots: oaks([3, 4, 4, 5]),
+  }
+
+  expect woodlot.run("--error")
+    == refusal_of("cruise: the plots cover 0.8 acres (4 of 0.2 each), but the stand has only 0.7")
+}
+
+test "a single plot that isn't the whole stand is refused, but only with --error" with scenarios {
+  woodlot = woodlots.Woodlot { acres: "40", design: `"fixed_acres": 0.2`, plots: oaks([3]) }
+  expect woodlot.run("--error")
+    == refusal_of("cruise: two plots are needed to work out the sampling error")
+  expect woodlot.worth() == "153,600.00"
+}
+
 test "a prism cruise may have any number of plots" with scenarios {
   expect total_of(run_on(cruise_with(oak, "1", `"prism": 20`, 21))).last() == "111.75"
 }
@@ -395,140 +414,11 @@ test "any other refusal of a value gives its real name, whatever that is" (
   })
 }
 
-// The rest are of --error. They add an ash, which is worth half as much as the oak.
-
 const ash = `{"species": "ash", "dbh": 20, "height": 16}`
 
 fn oak_and_ash_tables() -> Text {
   ash_taper = `"ash": [{"height": 0, "diameter": 100}, {"height": 100, "diameter": 100}]`
   oak_tables.replace(`"oak"`, "{ash_taper}, \"oak\"")
-}
-
-data Stand {
-  plots: List<Text>,  // each one's trees
-  acres: Text = "40",
-  design: Text = `"fixed_acres": 0.2`,
-  roads: Int = 0,
-}
-
-fn oaks(counts: [Size]) -> List<Text> { counts.map(count => List.filled(count, oak).join(", ")) }
-fn four_plots() -> List<Text> { oaks([3, 4, 4, 5]) }
-
-fn Stand.run(self, flags: Str = "--error") -> CommandResult {
-  sale = oak_sale.replace(`"oak"`, `"ash": 500, "oak"`)
-  plots = List.filled_by(@plots.size, i => "\"{i + 1}\": [{@plots[i]}]").join(", ")
-  var ran = CommandResult {}
-  with_example(() => {
-    write_file("tables", oak_and_ash_tables())
-    write_file("sale", sale.replace(`"roads": {}`, "\"roads\": \{\"landing\": {@roads}}"))
-    write_file("cruise", "\{\"acres\": {@acres}, \"design\": \{{@design}}, \"plots\": \{{plots}}}")
-    ran = run_command("{flags} tables sale cruise")
-  })
-
-  ran
-}
-
-// The first line of the table of errors, and the rows of both tables, with "; " between their
-// cells.
-data Errors { title: Text, rows: List<Text>, plots: List<Text> }
-
-fn errors_in(ran: CommandResult) -> Errors {
-  expect ran.exit_code == 0 and ran.stderr == ""
-  [_, _, _, errors, plots] =
-    ran.stdout.split_text("\n\n").list() else panic("there's a heading, and four tables")
-  Errors {
-    title: errors.lines()[0],
-    rows: errors.lines()[2..].map(line => cells_of(line)),
-    plots: plots.lines()[1..].map(line => cells_of(line)),
-  }
-}
-
-fn cells_of(line: Str) -> Text {
-  line.split_text("  ").filter(cell => not cell.is_blank()).map(cell => cell.trim()).join("; ")
-}
-
-test "--error gives each row's error, and lists the plots" with scenarios {
-  expect errors_in(Stand { plots: four_plots(), roads: 4800 }.run()) == Errors {
-    title: "Sampling error at 90% confidence, from 4 plots, with a target of 10%",
-    rows: [
-      "sawlog (board feet); 204,800.00; 48,688.83; 23.8; 156,111.17; 253,488.83; 13",
-      "oak; 204,800.00; 48,688.83; 23.8; 156,111.17; 253,488.83; 13",
-      "Before roads; 204,800.00; 48,688.83; 23.8; 156,111.17; 253,488.83; 13",
-      "Standing value; 200,000.00; 48,688.83; 24.3; 151,311.17; 248,688.83; 13",
-    ],
-    plots: ["1; 3; 3,840.00", "2; 4; 5,120.00", "3; 4; 5,120.00", "4; 5; 6,400.00"],
-  }
-}
-
-test "--confidence and --target change the error and the plots needed" with scenarios {
-  stand = Stand { plots: four_plots(), roads: 4800 }
-  found = errors_in(stand.run("--error --confidence 95 --target 20"))
-  expect found.title == "Sampling error at 95% confidence, from 4 plots, with a target of 20%"
-  expect found.rows[3] == "Standing value; 200,000.00; 65,842.69; 32.9; 134,157.31; 265,842.69; 7"
-  expect errors_in(stand.run("--error --confidence 80 --target 7.5")).title
-    == "Sampling error at 80% confidence, from 4 plots, with a target of 7.5%"
-}
-
-test "an empty plot counts in the error, and is listed" with scenarios {
-  found = errors_in(Stand { plots: oaks([3, 4, 4, 5, 0]), roads: 4800 }.run())
-  expect found.rows[2..] == [
-    "Before roads; 163,840.00; 92,720.41; 56.6; 71,119.59; 256,560.41; 67",
-    "Standing value; 159,040.00; 92,720.41; 58.3; 66,319.59; 251,760.41; 70",
-  ]
-  expect found.plots[4] == "5; 0; 0.00"
-}
-
-test "low stops at 0 before the roads, and goes below it after them" with scenarios {
-  expect errors_in(Stand { plots: oaks([2, 0, 0, 0]), roads: 30_000 }.run()).rows[2..] == [
-    "Before roads; 25,600.00; 59,631.39; 232.9; 0.00; 85,231.39; 170",
-    "Standing value; -4,400.00; 59,631.39; -; -30,000.00; 55,231.39; -",
-  ]
-}
-
-test "a stand with no trees has no row for a product or a species" with scenarios {
-  expect errors_in(Stand { plots: oaks([0, 0, 0, 0]), roads: 30_000 }.run()).rows == [
-    "Before roads; 0.00; 0.00; -; 0.00; 0.00; -",
-    "Standing value; -30,000.00; 0.00; -; -30,000.00; -30,000.00; -",
-  ]
-}
-
-test "plots that are worth the same have no error in all, though their species do" with scenarios {
-  expect errors_in(Stand { plots: [oak, "{ash}, {ash}"] }.run()).rows[..4] == [
-    "sawlog (board feet); 76,800.00; 160,828.18; 209.4; 0.00; 237,628.18; 48",
-    "ash; 25,600.00; 160,828.18; 628.2; 0.00; 186,428.18; 147",
-    "oak; 25,600.00; 160,828.18; 628.2; 0.00; 186,428.18; 147",
-    "Before roads; 51,200.00; 0.00; 0.0; 51,200.00; 51,200.00; 2",
-  ]
-}
-
-test "a prism cruise has an error, from few plots or many" with scenarios {
-  few = Stand { plots: four_plots(), design: `"prism": 20` }
-  found = errors_in(few.run())
-  expect found.rows[3] == "Standing value; 375,493.62; 90,175.57; 24.0; 285,318.05; 465,669.19; 14"
-  expect found.plots[0] == "1; 3; 7,040.51"
-
-  many = Stand { ..few, plots: List.filled_by(1000, i => few.plots[i % 4]) }
-  expect errors_in(many.run("--error --confidence 99 --target 1")).rows[3]
-    == "Standing value; 375,493.62; 5,420.42; 1.4; 370,073.20; 380,914.04; 2,079"
-}
-
-test "a small stand limits the error, and the plots that may be needed" with scenarios {
-  expect errors_in(Stand { plots: four_plots(), acres: "0.8" }.run()).rows[3]
-    == "Standing value; 4,096.00; 0.00; 0.0; 4,096.00; 4,096.00; 4"
-  expect errors_in(Stand { plots: four_plots(), acres: "0.9" }.run("--error --target 5")).rows[3]
-    == "Standing value; 4,608.00; 368.87; 8.0; 4,239.13; 4,976.87; too many"
-  expect Stand { plots: four_plots(), acres: "0.7" }.run()
-    == refusal_of("cruise: the plots cover 0.8 acres (4 of 0.2 each), but the stand has only 0.7")
-}
-
-test "a single plot has no error if it's the whole stand, and is otherwise refused" with scenarios {
-  found = errors_in(Stand { plots: oaks([3]), acres: "0.2" }.run())
-  expect found.title == "Sampling error at 90% confidence, from 1 plot, with a target of 10%"
-  expect found.rows[3] == "Standing value; 768.00; 0.00; 0.0; 768.00; 768.00; -"
-
-  part = Stand { plots: oaks([3]) }
-  expect part.run() == refusal_of("cruise: two plots are needed to work out the sampling error")
-  expect total_of(part.run("")).last() == "153,600.00"
 }
 
 table Misuse       | flags: Str                | why: Str {
@@ -544,23 +434,8 @@ table Misuse       | flags: Str                | why: Str {
 
 test "a wrong use of --error or its options exits with 2" with scenarios {
   misuse = each(Misuse.all)
-  ran = Stand { plots: oaks([3]), acres: "0.2" }.run(misuse.flags)
+  ran = woodlots.Woodlot {}.run(misuse.flags)
   expect ran.exit_code == 2 and ran.stdout == "" and ran.stderr.contains(misuse.why)
-}
-
-test "--error follows the example's report with its errors" with scenarios {
-  with_example(() => {
-    ran = run_command("--error tables sale cruise")
-    expect ran.stdout.starts_with("{example_report}\nSampling error")
-
-    found = errors_in(ran)
-    expect found.rows[1]
-      == "sawlog (board feet); 113,438.60; 115,513.78; 101.8; 0.00; 228,952.38; 205"
-    expect found.rows[3] == "red oak; 22,072.69; 23,223.88; 105.2; 0.00; 45,296.57; 219"
-    expect found.rows[7]
-      == "Standing value; 55,412.58; 63,744.47; 115.0; -2,750.00; 119,157.05; 261"
-    expect found.plots == ["1; 3; 2,701.43", "2; 0; 0.00", "3; 3; 3,628.25", "4; 2; 828.79"]
-  })
 }
 
 // The rest are of a product's scaling. The table has 18 to 21 inches, and the mill takes the
@@ -696,14 +571,6 @@ test "scaling doesn't round the DBH that a prism counts by" with scenarios {
   woodlot = Woodlot { cruise: cruise_with(oak_of("19.5"), "1", `"prism": 20`, 1) }
   expect woodlot.worth() == "2,468.73"
   expect woodlot.scaled_down().worth() == "2,169.78"
-}
-
-test "--error follows from the scaled volumes" with scenarios {
-  plots = four_plots().map(trees => trees.replace("20", "19.5"))
-  named = List.filled_by(4, i => "\"{i + 1}\": [{plots[i]}]").join(", ")
-  cruise = `{"acres": 40, "design": {"fixed_acres": 0.2}, "plots": {` + named + "}}"
-  expect errors_in(Woodlot { cruise }.run("--error")).rows[3]
-    == "Standing value; 204,800.00; 48,688.83; 23.8; 156,111.17; 253,488.83; 13"
 }
 
 test "any other scaling is refused, by its product's name" with scenarios {
