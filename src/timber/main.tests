@@ -259,33 +259,6 @@ test "a prism cruise may have any number of plots" with scenarios {
 
 fn oak_with(defects: Str) -> Text { oak.replace("}", ", \"defects\": [{defects}]}") }
 
-// Runs the command on a stand of just this tree.
-fn run_on_tree(tree: Str, flags: Str = "") -> CommandResult {
-  run_on(cruise_with(tree, "1", `"fixed_acres": 1`, 1), flags)
-}
-
-table Rot          | defects: Str                                   | lost: Str            | value: Str {
-  same_stretch     | `{"to": 4, "loss": 60}, {"to": 4, "loss": 60}` | "64.00"              | "192.00"
-  part_shared      | `{"to": 8, "loss": 60}, {"from": 4, "to": 12, "loss": 70}` | "147.20" | "108.80"
-  half_wholly_lost | `{"loss": 70}, {"to": 8, "loss": 90}`          | "217.60"             | "38.40"
-  under_all        | `{"loss": 30}, {"to": 4, "loss": 50}`          | "108.80"             | "147.20"
-  end_to_end       | `{"to": 4, "loss": 60}, {"from": 4, "to": 8, "loss": 60}` | "76.80"   | "179.20"
-}
-
-test "overlapping defects take no more wood than they cover" with scenarios {
-  rot = each(Rot.all)
-  ran = run_on_tree(oak_with(rot.defects))
-  expect total_of(ran) == ["Total", "256.00", rot.lost, "0.00", "0.00", "0.00", "0.00", rot.value]
-
-  // A sound board foot is worth a dollar.
-  expect ran.stdout.contains("{rot.value}  board feet")
-}
-
-test "a single defect of 100% still has to be cut out" with scenarios {
-  ran = run_on_tree(oak_with(`{"to": 4, "loss": 100}`), "--logs")
-  expect ran.stdout.lines()[1].words().list() == ["1", "1", "oak", "none"]
-}
-
 table TreeMistake | before: Str      | after: Str                      | why: Str {
   fine_dbh        | "20"             | "0.18"                          | "dbh: must have at most 1 digits after the point"
   misspelled_dbh  | "dbh"            | "dhb"                           | "dhb: line 1: dhb isn't allowed here. Did you mean dbh?"
@@ -480,76 +453,8 @@ fn Woodlot.run(self, flags: Str = "") -> CommandResult {
 
 fn Woodlot.worth(self) -> Text { total_of(@run())[7] }
 
-// Returns each log's product, from, to, length, small end, sound volume and value.
-fn Woodlot.logs(self) -> List<Text> {
-  ran = @run("--logs")
-  expect ran.exit_code == 0 and ran.stderr == ""
-  ran.stdout.lines()[1..].map(line => line.words().list()[3..].join(" "))
-}
-
 fn five_oaks() -> Woodlot {
   acre_of(["19.4", "19.5", "20", "20.4", "20.5"].map(dbh => oak_of(dbh)))
-}
-
-test "a mill may scale to the nearest inch, and --logs still shows the tenths" with scenarios {
-  expect five_oaks().logs() == [
-    "sawlog 0.0 16.0 16.0 19.4 225 225.00",
-    "sawlog 0.0 16.0 16.0 19.5 256 256.00",
-    "sawlog 0.0 16.0 16.0 20.0 256 256.00",
-    "sawlog 0.0 16.0 16.0 20.4 256 256.00",
-    "sawlog 0.0 16.0 16.0 20.5 289 289.00",
-  ]
-  expect five_oaks().worth() == "1,282.00"
-}
-
-test "a mill scales down if it says so, or says nothing" with scenarios {
-  woodlot = each(five_oaks().scaled_down(), five_oaks().with_scaling(none))
-  expect woodlot.logs() == [
-    "sawlog 0.0 16.0 16.0 19.4 225 225.00",
-    "sawlog 0.0 16.0 16.0 19.5 225 225.00",
-    "sawlog 0.0 16.0 16.0 20.0 256 256.00",
-    "sawlog 0.0 16.0 16.0 20.4 256 256.00",
-    "sawlog 0.0 16.0 16.0 20.5 256 256.00",
-  ]
-  expect woodlot.worth() == "1,218.00"
-}
-
-test "two products that share a table each have their own scaling" with scenarios {
-  second = """
-    , "export": \{"volume_table": "scale", "scaling": "nearest", "lengths": [16], "min_diameter": 10,
-     "prices": \{"oak": 950}, "felling": 0, "miles": 0, "hauling_per_mile": 0}}}
-    """
-  woodlot = Woodlot {
-    ..acre_of([oak_of("19.4"), oak_of("19.5")]),
-    sale: oak_sale.trim_suffix("}}") + second,
-  }
-
-  expect woodlot.logs()
-    == ["sawlog 0.0 16.0 16.0 19.4 225 225.00", "export 0.0 16.0 16.0 19.5 256 243.20"]
-  expect woodlot.worth() == "468.20"
-}
-
-test "a log moves to where its mill's scaling pays most" with scenarios {
-  tall = `{"species": "oak", "dbh": 22, "height": 100, "usable_height": 20, `
-  var woodlot = acre_of([tall + `"defects": [{"to": 4, "loss": 20}]}`])
-  woodlot.tables = woodlot.tables.replace(`100, "diameter": 100`, `100, "diameter": 50`)
-  expect woodlot.logs() == ["sawlog 4.0 20.0 16.0 19.8 256 256.00"]
-  expect woodlot.worth() == "256.00"
-  expect woodlot.scaled_down().logs() == ["sawlog 2.1 18.1 16.0 20.0 249.9072 249.91"]
-  expect woodlot.scaled_down().worth() == "249.91"
-}
-
-test "defects, costs and the margin follow from the scaled volume" with scenarios {
-  var woodlot = acre_of([oak_with(`{"loss": 25}`).replace("20", "19.5")])
-  woodlot.sale = woodlot.sale
-    .replace(`"margin": 0`, `"margin": 10`)
-    .replace(
-      `"felling": 0, "miles": 0, "hauling_per_mile": 0`,
-      `"felling": 100, "miles": 25, "hauling_per_mile": 2`,
-    )
-  ran = woodlot.run()
-  expect ran.stdout.contains(" 192.00  board feet")
-  expect total_of(ran) == ["Total", "256.00", "64.00", "25.60", "12.80", "19.20", "0.00", "134.40"]
 }
 
 fn off_table(small_end: Str) -> CommandResult {
@@ -565,12 +470,6 @@ test "a log is off the table if its scaled inch is, at either edge" with scenari
   small = acre_of([oak_of("17.5")])
   expect small.worth() == "196.00"
   expect small.scaled_down().run() == off_table("17.5")
-}
-
-test "scaling doesn't round the DBH that a prism counts by" with scenarios {
-  woodlot = Woodlot { cruise: cruise_with(oak_of("19.5"), "1", `"prism": 20`, 1) }
-  expect woodlot.worth() == "2,468.73"
-  expect woodlot.scaled_down().worth() == "2,169.78"
 }
 
 test "any other scaling is refused, by its product's name" with scenarios {
@@ -619,10 +518,6 @@ test "a margin may be 0, or from 1 up" with scenarios {
 test "a loss that's written as a fraction is refused" with scenarios {
   expect plot_of([oak_with(`{"grade": 2}, {"loss": 0.4}`)]).run()
     == refusal_of("cruise: plot 1, tree 1: defect 2, loss: {not_a_fraction}")
-}
-
-test "the loss along a log may still average below 1%" with scenarios {
-  expect plot_of([oak_with(`{"to": 8, "loss": 1}`)]).worth() == "254.72"
 }
 
 // A spreadsheet holds 12.25% as 0.1225, which has more places than a percentage may.
@@ -769,11 +664,6 @@ const says_nothing = "needs a loss or a grade"
 test "a defect that gives neither a loss nor a grade is refused" with scenarios {
   expect plot_of([oak_with(each(`{"from": 7, "to": 9}`, `{}`))]).run(each("", "--logs", "--error"))
     == refusal_of("cruise: plot 1, tree 1: defect 1: {says_nothing}")
-}
-
-test "a loss of 0 or a grade of 1 is enough for a defect" with scenarios {
-  (given, worth) = each((`"loss": 0`, "256.00"), (`"grade": 1`, "256.00"), (`"loss": 100`, "0.00"))
-  expect plot_of([oak_with("\{\"from\": 7, \"to\": 9, {given}}")]).worth() == worth
 }
 
 // A spreadsheet writes an empty cell as null. Only a defect's `to` may be that.

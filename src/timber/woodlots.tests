@@ -54,6 +54,9 @@ pub data Woodlot {
   plot_names: List<Text> = [],  // by default 1, 2 and so on
 }
 
+// These are more rows for the volume table.
+pub const doyle: List<(Int, Int)> = [(18, 196), (19, 225), (20, 256), (21, 289)]
+
 pub const oak: Text = tree()
 pub const ash: Text = tree(species: "ash")
 
