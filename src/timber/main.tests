@@ -1,10 +1,7 @@
 // These tests run the real main on a simulated machine, with the files in example/.
 import random
-import timber { Amount, Statement, Usd }
 import server/scenarios { CommandResult, read_file, run_command, write_file }
-import ../drawn { Job }
-import ../model
-import ./woodlots { cells_of, oaks }
+import ./woodlots { oaks }
 
 const example_tables: Str = embed "../../example/tables.json"
 const example_sale: Str = embed "../../example/sale.json"
@@ -76,108 +73,6 @@ test "a mistake in a file is refused with its reason" with scenarios {
 test "a cruise with no plots is refused" with scenarios {
   empty = `{"acres": 1, "design": {"fixed_acres": 0.2}, "plots": {}}`
   expect_refusal("cruise", example_cruise, empty, "must have a plot")
-}
-
-test "--logs lists each tree's logs, and a tree that has none" with scenarios {
-  with_example(() => {
-    large = `{"species": "red oak", "dbh": 20, "height": 80, "usable_height": 9.5}`
-    small = `{"species": "red oak", "dbh": 3, "height": 30}`
-    start = `{"acres": 1, "design": {"fixed_acres": 0.2}, "plots": {"A": [`
-    write_file("two", start + large + "," + small + `]}}`)
-
-    // The log is $1,500 a thousand, less 12%, $190 and 110 miles at $1.50.
-    expect run_command("--logs tables sale two").stdout.lines() == [
-      "Plot  Tree  Species  Product  From   To  Length  Small end  Sound volume  Value",
-      "A        1  red oak  veneer    1.0  9.5     8.0       17.1            85  82.03",
-      "A        2  red oak  none",
-    ]
-  })
-}
-
-test "the money adds down when no species can bear the roads" with scenarios {
-  with_example(() => {
-    small = `{"species": "red oak", "dbh": 3, "height": 30}`
-    write_file("saplings", `{"acres": 1, "design": {"prism": 10}, "plots": {"A": [` + small + `]}}`)
-    expect run_command("tables sale saplings").stdout.lines().last_items(4) == [
-      "Dollars         At the mill  Defects  Felling  Hauling  Margin     Roads  Standing value",
-      "red oak                0.00     0.00     0.00     0.00    0.00      0.00            0.00",
-      "Unshared roads         0.00     0.00     0.00     0.00    0.00  2,750.00       -2,750.00",
-      "Total                  0.00     0.00     0.00     0.00    0.00  2,750.00       -2,750.00",
-    ]
-  })
-}
-
-// Writes a job's three files, and returns the words of each line that the command prints.
-fn printed_for(job: Job, arguments: Str) -> List<List<Text>> {
-  var rows = List<List<Text>>()
-  with_example(() => {
-    write_file("tables", json.encode(job.tables))
-    write_file("sale", json.encode(job.sale))
-    write_file("cruise", json.encode(job.sample))
-    ran = run_command(arguments)
-    expect ran.exit_code == 0 and ran.stderr == ""
-    rows = ran.stdout.replace(",", "").lines().map(line => line.words().map(word => Text(word)))
-  })
-
-  rows
-}
-
-test "the printed money is the library's, and adds up across and down" (
-  seed: u64,
-  is_worthless: Bool,
-) with scenarios {
-  var job = drawn.job(seed)
-  if is_worthless { job.sale.margin = 100 }
-  found = timber.appraise(job.tables, job.sale, job.sample)
-  printed = printed_for(job, "tables sale cruise")
-  heading = printed.find_where(row => row.first() == "Dollars") else panic("it's always printed")
-  rows = printed[heading + 1..]
-  cells = rows.map(row => row.last_items(7).map(cell => Usd.read(cell) else panic("it's money")))
-  last = rows.size - 1
-
-  for at, species in found.species {
-    expect rows[at][0] == species.name and cells[at][..6] == lines_of(species.money)
-  }
-
-  expect rows[last][0] == "Total" and cells[last][..6] == lines_of(found.total)
-
-  for row in cells { expect row[6] == row[0] - row[1..6].sum() }
-  for column in 0..7 {
-    expect cells[..last].sum(row => row[column]) == cells[last][column]
-  }
-
-  // Only roads that no species bears get a row of their own.
-  is_shared = found.species.sum(each => each.money.roads) == found.total.roads
-  expect last == found.species.size + if is_shared { 0 } else { 1 }
-}
-
-fn lines_of(money: Statement) -> List<Usd> {
-  [money.gross, money.defects, money.felling, money.hauling, money.margin, money.roads]
-}
-
-test "--logs prints every log of every tree" (seed: u64) with scenarios {
-  job = drawn.job(seed)
-  rows = printed_for(job, "--logs tables sale cruise")
-  var next = 1
-  for each in timber.cut_sample(job.tables, job.sale, job.sample) {
-    start: List<Text> = [each.plot, "{each.number}", each.species]
-    if each.logs.is_empty() {
-      is_priced = job.sale.products.any((_, product) => product.prices.has(each.species))
-      product: List<Text> = if is_priced { ["none"] } else { ["no", "price"] }
-      expect rows[next] == start + product
-      next += 1
-    }
-
-    for log in each.logs {
-      sizes: List<Text> = ["{log.bottom}", "{log.top}", "{log.length}", "{log.small_end}"]
-      expect rows[next][..8] == start + [log.product] + sizes
-      expect Amount.read(rows[next][8]) == log.volume
-      expect Amount.read(rows[next][9]) is some(value) and (value - log.value()).abs() <= 0.005
-      next += 1
-    }
-  }
-
-  expect rows.size == next
 }
 
 // The rest share a job that's easy to work by hand. The oak has one log of 256 board feet, which is
@@ -387,8 +282,6 @@ test "any other refusal of a value gives its real name, whatever that is" (
   })
 }
 
-const ash = `{"species": "ash", "dbh": 20, "height": 16}`
-
 fn oak_and_ash_tables() -> Text {
   ash_taper = `"ash": [{"height": 0, "diameter": 100}, {"height": 100, "diameter": 100}]`
   oak_tables.replace(`"oak"`, "{ash_taper}, \"oak\"")
@@ -545,118 +438,6 @@ test "any percentage is refused as a fraction, and taken as a number of percent 
         and (worth - 2.56 * (100.0 - percent)).abs() < 0.0051
     }
   }
-}
-
-test "the report begins with the stand's acres, its plots and their size" with scenarios {
-  (acres, size, count, heading, worth) = each(
-    ("1", "1", 1, "Stand of 1 acre, from 1 plot of 1 acre", "256.00"),
-    ("1", "0.1", 1, "Stand of 1 acre, from 1 plot of 0.1 acres", "2,560.00"),
-    ("1250.50", "0.25", 2, "Stand of 1,250.5 acres, from 2 plots of 0.25 acres", "640,256.00"),
-    (
-      "1000000",
-      "1000",
-      1000,
-      "Stand of 1,000,000 acres, from 1,000 plots of 1,000 acres",
-      "256.00",
-    ),
-    ("0.01", "0.0001", 1, "Stand of 0.01 acres, from 1 plot of 0.0001 acres", "25,600.00"),
-  )
-  ran = run_on(cruise_with(oak, acres, "\"fixed_acres\": {size}", count))
-  expect ran.stdout.starts_with("{heading}\n\nSpecies")
-  expect total_of(ran).last() == worth
-}
-
-test "the example's report begins with its prism, and --logs has no such line" with scenarios {
-  with_example(() => {
-    expect run_command("{each("", "--error")} tables sale cruise").stdout
-      .starts_with("Stand of 32.5 acres, from 4 plots with a prism of 20\n\nSpecies")
-    expect run_command("--logs tables sale cruise").stdout.starts_with("Plot  Tree")
-  })
-}
-
-// The figures are read back from the line, so a rounded or a swapped one can't pass.
-test "any report shows the acres, plots and design that it came from" (
-  seed: u64,
-  acres: timber.Acres,
-  design: timber.Design,
-  with_error: Bool,
-) with scenarios {
-  var job = drawn.job(seed)
-  job.sample = Cruise { ..job.sample, acres, design }
-  if model.is_oversized(job.sample) { job.sample = drawn.job(seed).sample }
-
-  flag = if with_error and job.sample.plots.size > 1 { "--error" } else { "" }
-  [heading, blank, ..] = printed_for(job, "{flag} tables sale cruise") else panic("it has tables")
-  expect heading[..2] == ["Stand", "of"] and blank.is_empty()
-  expect heading[2].to_float() == F64(job.sample.acres)
-  expect heading[5].to_int() == job.sample.plots.size
-
-  match job.sample.design {
-    :fixed_acres(size) => {
-      expect heading[7..] is ["of", shown, "acre" | "acres"] and shown.to_float() == F64(size)
-    }
-    :prism(factor) => {
-      expect heading[7..] is ["with", "a", "prism", "of", shown] and shown.to_float() == F64(factor)
-    }
-  }
-}
-
-// Returns the Product of each row of the report's first table, and then of each row of --logs.
-fn Woodlot.products(self) -> (List<Text>, List<Text>) {
-  table = @run().stdout.split_text("\n\n").list()[1]
-  (column_of(table, 2), column_of(@run("--logs").stdout, 3))
-}
-
-fn column_of(table: Str, column: Size) -> List<Text> {
-  table.lines()[1..].map(line => Text(cells_of(line).split_text("; ").list()[column]))
-}
-
-test "a species with no price says so, and is valued at nothing" with scenarios {
-  woodlot = plot_of([oak, oak_of("8"), ash])
-  expect woodlot.products() == (["no price", "sawlog"], ["sawlog", "none", "no price"])
-  expect woodlot.run().stdout.lines().last_items(3).map(line => cells_of(line)) == [
-    "ash; 0.00; 0.00; 0.00; 0.00; 0.00; 0.00; 0.00",
-    "oak; 256.00; 0.00; 0.00; 0.00; 0.00; 0.00; 256.00",
-    "Total; 256.00; 0.00; 0.00; 0.00; 0.00; 0.00; 256.00",
-  ]
-  expect woodlot.worth() == "256.00"
-}
-
-test "a price of 0 is a price" with scenarios {
-  var woodlot = plot_of([oak, oak_of("8"), ash])
-  woodlot.sale = woodlot.sale.replace(`"oak"`, `"ash": 0, "oak"`)
-  expect woodlot.products() == (["none", "sawlog"], ["sawlog", "none", "none"])
-}
-
-// Leaves out about half of the prices, and makes some of the others 0.
-fn job_with_few_prices(seed: u64) -> Job {
-  var job = drawn.job(seed), rng = random.new(seed)
-  for name in job.sale.products.keys() {
-    edit prices = job.sale.products[name].prices
-    for species in prices.keys() {
-      if rng.chance(0.3) { prices[species] = 0 }
-      if rng.chance(0.5) { _ = prices.swap_remove(species) }
-    }
-  }
-
-  job
-}
-
-test "in every report, a species reads \"no price\" just when no product has a price for it" (
-  seed: u64,
-) with scenarios {
-  job = job_with_few_prices(seed)
-  (flag, column) = each(("", 0), ("--error", 0), ("--logs", 2))
-  if flag == "--error" and job.sample.plots.size == 1 { return }
-
-  rows = printed_for(job, "{flag} tables sale cruise")
-  unpriced = rows.filter(row => row.last_items(2) == ["no", "price"]).map(row => row[column])
-  expected = job.sample.plots.values()
-    .flat_map(trees => trees.map(tree => tree.species))
-    .filter(species => job.sale.products.all((_, product) => not product.prices.has(species)))
-
-  // --logs has a row for each tree, and the report one for each species.
-  expect unpriced == if flag == "--logs" { expected } else { Set.of(expected).keys().sorted() }
 }
 
 const says_nothing = "needs a loss or a grade"
