@@ -1,5 +1,4 @@
 // These tests run the real main on a simulated machine, with the files in example/.
-import random
 import server/scenarios { CommandResult, read_file, run_command, write_file }
 import ./woodlots { oaks }
 
@@ -17,17 +16,6 @@ fn with_example(scene: fn()) {
   )
 }
 
-// Changes some text in one of the example's files, and expects the command to refuse it.
-fn expect_refusal(file: Str, before: Str, after: Str, reason: Str) {
-  with_example(() => {
-    text = read_file(file) else panic("it's one of the example's files")
-    write_file(file, text.replace(before, after))
-    ran = run_command("tables sale cruise")
-    expect ran.exit_code == 1 and ran.stdout == ""
-    expect ran.stderr.contains(reason)
-  })
-}
-
 test "the example is appraised" with scenarios {
   with_example(() => {
     expect run_command("tables sale cruise") == CommandResult { stdout: example_report }
@@ -40,39 +28,6 @@ test "a missing file or argument exits with 2" with scenarios {
       == CommandResult { exit_code: 2, stderr: "timber: \"x\": no such file or folder\n" }
     expect run_command("tables sale").exit_code == 2
   })
-}
-
-table Mistake      | file: Str | before: Str            | after: Str   | reason: Str {
-  negative_dbh     | "cruise"  | "22.4"                 | "-1"         | "must be 1 to 500"
-  no_acres         | "cruise"  | "32.5"                 | "0"          | "must be more than 0"
-  misspelled_field | "cruise"  | `"defects"`            | `"defect"`   | "Did you mean defects?"
-  repeated_plot    | "cruise"  | `"2": `                | `"1": `      | "appears twice"
-  usable_past_tip  | "cruise"  | ": 52"                 | ": 92"       | "usable_height is above"
-  defect_past_tip  | "cruise"  | `"from": 38`           | `"from": 84` | "a defect is above"
-  empty_defect     | "cruise"  | `"to": 6`              | `"to": 0`    | "has to be below"
-  unknown_species  | "cruise"  | "white pine"           | "ash"        | "plot 1, tree 3: there's no taper"
-  oversize_tree    | "cruise"  | "22.4"                 | "50"         | "off its volume table"
-  repeated_road    | "sale"    | "culvert"              | "landing"    | "appears twice"
-  negative_road    | "sale"    | "950"                  | "-950"       | "must be 0 to"
-  misspelled_price | "sale"    | "red oak"              | "red oka"    | "but no taper table"
-  unknown_table    | "sale"    | "bolts"                | "bolt"       | `no volume table called "bolt"`
-  unknown_length   | "sale"    | "[8]"                  | "[9]"        | "has no 9.0 ft logs"
-  no_lengths       | "sale"    | "[8]"                  | "[]"         | "must have a length"
-  finer_than_tenth | "sale"    | ": 24"                 | ": 24.05"    | "max_diameter"
-  min_above_max    | "sale"    | ": 24"                 | ": 3"        | "is above max_diameter"
-  widening_taper   | "tables"  | ": 79"                 | ": 99"       | "can't get wider"
-  skipped_row      | "tables"  | ": 11,"                | ": 12,"      | "a row for each inch"
-  short_row        | "tables"  | "[8, 10, 12, 14, 16]," | "[8, 10],"   | "a volume for each length"
-}
-
-test "a mistake in a file is refused with its reason" with scenarios {
-  mistake = each(Mistake.all)
-  expect_refusal(mistake.file, mistake.before, mistake.after, mistake.reason)
-}
-
-test "a cruise with no plots is refused" with scenarios {
-  empty = `{"acres": 1, "design": {"fixed_acres": 0.2}, "plots": {}}`
-  expect_refusal("cruise", example_cruise, empty, "must have a plot")
 }
 
 // The rest share a job that's easy to work by hand. The oak has one log of 256 board feet, which is
@@ -154,132 +109,10 @@ test "a prism cruise may have any number of plots" with scenarios {
 
 fn oak_with(defects: Str) -> Text { oak.replace("}", ", \"defects\": [{defects}]}") }
 
-table TreeMistake | before: Str      | after: Str                      | why: Str {
-  fine_dbh        | "20"             | "0.18"                          | "dbh: must have at most 1 digits after the point"
-  misspelled_dbh  | "dbh"            | "dhb"                           | "dhb: line 1: dhb isn't allowed here. Did you mean dbh?"
-  no_height       | `, "height": 16` | ""                              | "height: is needed"
-  usable_past_tip | "}"              | `, "usable_height": 17}`        | "usable_height is above the tree's height"
-  loss_past_all   | "}"              | `, "defects": [{"loss": 140}]}` | "defect 1, loss: must be 0 to 100"
-  unknown_species | "oak"            | "ash"                           | `there's no taper table for "ash"`
-}
-
-// Returns a cruise on one line, where this is the second tree of the second plot.
-fn north_with(tree: Str) -> Text {
-  `{"acres": 1, "design": {"prism": 20}, "plots": {"north 1": [], "north 2": [` + "{oak}, {tree}]}}"
-}
-
-test "a refusal of a tree names the file, the plot and the tree's number" with scenarios {
-  mistake = each(TreeMistake.all)
-  expect run_on(north_with(oak.replace(mistake.before, mistake.after)), each("", "--logs"))
-    == refusal_of("cruise: plot north 2, tree 2: {mistake.why}")
-}
-
-test "a plot that's listed twice is named" with scenarios {
-  expect run_on(north_with(oak).replace("north 2", "north 1"))
-    == refusal_of(`cruise: "plots.north 1": appears twice`)
-}
-
-test "a refusal of a product's field names the product, and gives the line" with scenarios {
-  expect_refusal(
-    "sale",
-    `"min_diameter": 10`,
-    `"min_diameter": -10`,
-    "timber: sale: \"products.sawlog.min_diameter, line 14\": must be 0 to 2000\n",
-  )
-}
-
-// Each of these could pass for part of a JSON path or of JSON itself, or is escaped or cut short.
-const awkward: List<Text> = [
-  "",
-  "a.b",
-  "[0].dbh",
-  `"}], {`,
-  "\\",
-  "érable",
-  "\n",
-  "long ".repeat(60),
-]
-
-table TreeDamage   | before: Str   | after: Str                              | field: Str {
-  out_of_range     | "20"          | "501"                                   | "dbh"
-  wrong_type       | `"oak"`       | "[7]"                                   | "species"
-  missing          | `"dbh": 20, ` | ""                                      | "dbh"
-  unknown          | "dbh"         | "x[3].y"                                | "x[3].y"
-  repeated         | "}"           | `, "dbh": 20}`                          | "dbh"
-  not_an_object    | oak           | "7"                                     | ""
-  not_json         | "20"          | ".5"                                    | "dbh"
-  no_comma         | "20,"         | "20"                                    | ""
-  half_a_character | "oak"         | `\ud800`                                | "species"
-  null_defects     | "}"           | `, "defects": null}`                    | "defects"
-  bad_grade        | "}"           | `, "defects": [{"loss": 1}, {"grade": 0}]}` | "defect 2, grade"
-  empty_defect     | "}"           | `, "defects": [{"to": 0, "loss": 5}]}`  | "defect 1"
-  silent_defect    | "}"           | `, "defects": [{"to": 4}]}`             | "defect 1"
-  fraction_lost    | "}"           | `, "defects": [{"loss": 0.125}]}`       | "defect 1, loss"
-  defect_past_tip  | "}"           | `, "defects": [{"to": 17, "loss": 5}]}` | ""
-  no_taper         | "oak"         | "ash"                                   | ""
-  off_table        | "20"          | "30"                                    | ""
-}
-
-type TreeCount = Int where 0 <= it <= 11
-
 fn expect_one_line(ran: CommandResult, start: Str) {
   expect ran.exit_code == 1 and ran.stdout == ""
   expect ran.stderr.starts_with("timber: {system.unquoted_line(start)}")
   expect ran.stderr.count("\n") == 1
-}
-
-test "any mistake in any tree is put down to its plot and its number" (
-  name: Text,
-  seed: u64,
-  damage: TreeDamage,
-  trees_before: TreeCount,
-  is_on_many_lines: Bool,
-  has_byte_order_mark: Bool,
-) with scenarios {
-  var rng = random.new(seed)
-  plot = name + awkward[rng.below(awkward.size)]
-  good = oak_with(`{"to": 4, "loss": 5}, {"grade": 2}`)
-  trees = List.filled(trees_before, good) + [oak.replace(damage.before, damage.after), good]
-  comma = if is_on_many_lines { ",\r\n\t" } else { "," }
-  plots: List<Text> = [
-    "{json.quote("{plot}[0]")}: [{good}]",
-    "{json.quote(plot)}: [{trees.join(comma)}]",
-    "{json.quote("{plot}.")}: []",
-  ]
-  mark = if has_byte_order_mark { "\u{feff}" } else { "" }
-  ran = run_on(mark + `{"design": {"prism": 20}, "plots": {` + plots.join(comma) + `}, "acres": 1}`)
-  expect_one_line(ran, "cruise: plot {plot}, tree {trees_before + 1}: {damage.field}")
-}
-
-// The `name` is replaced by a drawn one, in the file and in the `path`.
-table NamedMistake | file: Str | name: Str    | before: Str    | after: Str   | path: Str {
-  in_plot          | "cruise"  | "2"          | "[]"           | "7"          | "plots.2"
-  in_product       | "sale"    | "pulp"       | "[8]"          | "[8, 0]"     | "products.pulp.lengths[1]"
-  missing_field    | "sale"    | "pulp"       | `"miles": 45,` | ""           | "products.pulp.miles"
-  unknown_field    | "sale"    | "sawlog"     | `"trim": 0.3`  | `"tim": 0.3` | "products.sawlog.tim"
-  in_price         | "sale"    | "white pine" | "420"          | "-420"       | "products.sawlog.prices.white pine"
-  in_road          | "sale"    | "culvert"    | "950"          | "-950"       | "roads.culvert"
-  repeated_road    | "sale"    | "landing"    | "culvert"      | "landing"    | "roads.landing"
-  in_taper         | "tables"  | "red oak"    | ": 79"         | ": 99"       | "tapers.red oak"
-  in_volumes       | "tables"  | "bolts"      | "cords"        | "cord"       | "volumes.bolts.unit"
-}
-
-test "any other refusal of a value gives its real name, whatever that is" (
-  name: Text,
-  seed: u64,
-  mistake: NamedMistake,
-) with scenarios {
-  var rng = random.new(seed)
-
-  // The dash keeps it apart from the example's other names.
-  real = "{name}-{awkward[rng.below(awkward.size)]}"
-  with_example(() => {
-    text = read_file(mistake.file) else panic("it's one of the example's files")
-    damaged = text.replace(mistake.before, mistake.after)
-    write_file(mistake.file, damaged.replace(json.quote(mistake.name), json.quote(real)))
-    ran = run_command("tables sale cruise")
-    expect_one_line(ran, "{mistake.file}: \"{mistake.path.replace(mistake.name, real)}")
-  })
 }
 
 fn oak_and_ash_tables() -> Text {

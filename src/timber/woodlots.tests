@@ -30,6 +30,22 @@ pub fn example() -> Files {
   Files { tables: example_tables, sale: example_sale, cruise: example_cruise }
 }
 
+pub type File = tables | sale | cruise
+
+// Changes `before` wherever it is in that file.
+pub fn Files.replacing(self, file: File, before: Str, after: Str) -> Files {
+  var changed = self
+  edit text = match file {
+    :tables => changed.tables
+    :sale => changed.sale
+    :cruise => changed.cruise
+  }
+
+  expect text.contains(before)
+  text = text.replace(before, after)
+  changed
+}
+
 pub fn files_of(job: Job) -> Files {
   Files {
     tables: json.encode(job.tables),
