@@ -1,8 +1,6 @@
 // What a tree's defects take off its logs and its value.
 import server/scenarios
-import ./woodlots { Woodlot, tree }
-
-fn with_defects(defects: Str) -> Woodlot { Woodlot { plots: [[tree(defects: defects)]] } }
+import ./woodlots { with_defects }
 
 table Rot          | defects: Str                                     | lost: Str            | value: Str {
   same_stretch     | `[{"to": 4, "loss": 60}, {"to": 4, "loss": 60}]` | "64.00"              | "192.00"

@@ -3,7 +3,7 @@ import random
 import system
 import timber { Cruise }
 import server/scenarios { CommandResult }
-import ./woodlots { File, Files, Woodlot, example, oak, tree }
+import ./woodlots { File, Files, Woodlot, doyle, example, oak, oaks, product, tree, with_defects }
 
 fn refusal_of(message: Str) -> CommandResult {
   CommandResult { exit_code: 1, stderr: "timber: {message}\n" }
@@ -229,7 +229,85 @@ test "a cruise with no plots is refused" with scenarios {
   expect Woodlot { plots: [] }.run() == refusal_of("cruise: a cruise must have a plot")
 }
 
+// Only the first of the plots has a tree.
+fn sampled_by(design: Str, count: Size, acres: Str) -> Woodlot {
+  Woodlot { acres, design, plots: oaks([1] + List.filled(count - 1, 0)) }
+}
+
+test "plots that cover more than the stand are refused, with both areas" with scenarios {
+  expect sampled_by(`"fixed_acres": 5`, count: 10, acres: "40").run(each("", "--logs"))
+    == refusal_of("cruise: the plots cover 50 acres (10 of 5 each), but the stand has only 40")
+}
+
+test "plots may cover the stand exactly, and an empty one more is too many" with scenarios {
+  expect sampled_by(`"fixed_acres": 0.2`, count: 20, acres: "4").worth() == "256.00"
+  expect sampled_by(`"fixed_acres": 0.2`, count: 21, acres: "4").run()
+    == refusal_of("cruise: the plots cover 4.2 acres (21 of 0.2 each), but the stand has only 4")
+}
+
+test "--error refuses plots that cover more than the stand too" with scenarios {
+  woodlot = Woodlot { acres: "0.7", design: `"fixed_acres": 0.2`, plots: oaks([3, 4, 4, 5]) }
+
+  expect woodlot.run("--error")
+    == refusal_of("cruise: the plots cover 0.8 acres (4 of 0.2 each), but the stand has only 0.7")
+}
+
+test "a single plot that isn't the whole stand is refused, but only with --error" with scenarios {
+  woodlot = Woodlot { acres: "40", design: `"fixed_acres": 0.2`, plots: oaks([3]) }
+  expect woodlot.run("--error")
+    == refusal_of("cruise: two plots are needed to work out the sampling error")
+  expect woodlot.worth() == "153,600.00"
+}
+
+test "a prism cruise may have any number of plots" with scenarios {
+  expect sampled_by(`"prism": 20`, count: 21, acres: "1").worth() == "111.75"
+}
+
 // Percentages
+
+const not_a_fraction = "must be 0, or 1 to 100, since 12% is written as 12"
+
+test "a margin that's written as a fraction is refused" with scenarios {
+  expect Woodlot { margin: each("0.01", "0.12", "0.99") }.run(each("", "--logs", "--error"))
+    == refusal_of("sale: \"margin\": {not_a_fraction}")
+}
+
+test "a margin may be 0, or from 1 up" with scenarios {
+  (margin, worth) = each(("0", "256.00"), ("1", "253.44"), ("12", "225.28"))
+  expect Woodlot { margin }.worth() == worth
+}
+
+test "a loss that's written as a fraction is refused" with scenarios {
+  expect with_defects(`[{"grade": 2}, {"loss": 0.4}]`).run()
+    == refusal_of("cruise: plot 1, tree 1: defect 2, loss: {not_a_fraction}")
+}
+
+// A spreadsheet holds 12.25% as 0.1225, which has more places than a percentage may.
+type Share = Decimal(4) where 0 <= it <= 1
+
+test "any percentage is refused as a fraction, and taken as a number of percent from 1 up" (
+  share: Share,
+  is_margin: Bool,
+  is_quoted: Bool,
+) with scenarios {
+  for number in [share.text(), (share * 100).text()] {
+    plain = number.without_trailing_zeros()
+    written = if is_quoted { json.quote(plain) } else { plain }
+    (woodlot, place) = if is_margin {
+      (Woodlot { margin: written }, `sale: "margin"`)
+    } else {
+      (with_defects("[\{\"loss\": {written}}]"), "cruise: plot 1, tree 1: defect 1, loss")
+    }
+
+    percent = number.to_float() else panic("it's a number")
+    if 0.0 < percent < 1.0 {
+      expect woodlot.run() == refusal_of("{place}: {not_a_fraction}")
+    } else {
+      expect woodlot.worth().to_float() is some(worth)
+        and (worth - 2.56 * (100.0 - percent)).abs() < 0.0051
+    }
+  }
+}
 
 test "only a percentage is called a fraction" {
   expect message_for(cruise_with([tree(defects: `[{"loss": 1.25e-1}]`)]))
@@ -241,7 +319,104 @@ test "only a percentage is called a fraction" {
   expect message_for(`{"margin": 0.125}`) == "line 1: the name at column 2 isn't allowed here"
 }
 
+// A defect's fields
+
+const says_nothing = "needs a loss or a grade"
+
+test "a defect that gives neither a loss nor a grade is refused" with scenarios {
+  expect with_defects(each(`[{"from": 7, "to": 9}]`, `[{}]`)).run(each("", "--logs", "--error"))
+    == refusal_of("cruise: plot 1, tree 1: defect 1: {says_nothing}")
+}
+
+// A spreadsheet writes an empty cell as null. Only a defect's `to` may be that.
+test "a defect is valued just when it gives a loss or a grade, whichever fields it has"
+    with scenarios {
+  from = each("", `"from": 7`)
+  to = each("", `"to": 9`, `"to": null`)
+  loss = each("", `"loss": 0`, `"loss": 40`, `"loss": null`)
+  grade = each("", `"grade": 1`, `"grade": 2`, `"grade": null`)
+  fields = [from, to, loss, grade].filter(field => not field.is_empty()).join(", ")
+  woodlot = Woodlot { plots: [[oak, tree(defects: "[\{\"grade\": 2}, \{{fields}}]")]] }
+
+  place = "cruise: plot 1, tree 2: defect 2"
+  if loss.contains("null") {
+    expect woodlot.run() == refusal_of("{place}, loss: is null")
+  } else if grade.contains("null") {
+    expect woodlot.run() == refusal_of("{place}, grade: is null")
+  } else if loss.is_empty() and grade.is_empty() {
+    expect woodlot.run() == refusal_of("{place}: {says_nothing}")
+  } else {
+    expect (woodlot.worth() == "512.00") == (loss != `"loss": 40`)
+  }
+}
+
+// Scaling
+
+test "any other scaling is refused, by its product's name" with scenarios {
+  value = each(
+    `"up"`,
+    "1",
+    "0",
+    `"Nearest"`,
+    `""`,
+    "null",
+    "true",
+    `["nearest"]`,
+    `{"nearest": []}`,
+    `{"nearest": null}`,
+    `{"nearest": {}}`,
+    `{"up": 1}`,
+    `{}`,
+  )
+  ran = Woodlot { products: [product(scaling: value)] }.run(each("", "--logs", "--error"))
+  expect_one_line(ran, `sale: "products.sawlog.scaling`)
+}
+
+fn off_table(small_end: Str) -> CommandResult {
+  why = "sawlog permits a log with a small end of {small_end} in, which is off its volume table"
+  refusal_of("cruise: plot 1, tree 1: {why}")
+}
+
+test "a log is off the table if its scaled inch is, at either edge" with scenarios {
+  (dbh, refused_by, taken_by, worth) =
+    each(("21.5", `"nearest"`, `"down"`, "289.00"), ("17.5", `"down"`, `"nearest"`, "196.00"))
+  woodlot = Woodlot { volumes: doyle, plots: [[tree(dbh: dbh)]] }
+  expect Woodlot { ..woodlot, products: [product(scaling: refused_by)] }.run() == off_table(dbh)
+  expect Woodlot { ..woodlot, products: [product(scaling: taken_by)] }.worth() == worth
+}
+
 // The design
+
+const only_one_design =
+  `cruise: "design": takes only one of fixed_acres and prism, and nothing else`
+
+test "a cruise with two designs is told that it may have only one" with scenarios {
+  design = each(`"fixed_acres": 1, "prism": 20`, `"prism": 20, "fixed_acres": 1`)
+  expect Woodlot { design }.run(each("", "--logs", "--error")) == refusal_of(only_one_design)
+}
+
+table DesignMember | text: Str {
+  fixed_acres      | `"fixed_acres": 1`
+  prism            | `"prism": 20`
+  stray            | `"note": "by the creek, {east}"`
+}
+
+type DesignMembers = List<DesignMember> where 1 <= it.size <= 3
+
+test "a design's good number is never blamed for what's beside it" (
+  members: DesignMembers,
+  is_on_many_lines: Bool,
+) with scenarios {
+  design = members.map(member => member.text).join(if is_on_many_lines { ",\n" } else { "," })
+  ran = Woodlot { design }.run()
+  if members[0] is :stray {
+    expect ran == refusal_of(`cruise: "design.note": its name must be fixed_acres or prism`)
+  } else if members.size > 1 {
+    expect ran == refusal_of(only_one_design)
+  } else {
+    expect ran.exit_code == 0
+  }
+}
 
 test "a design with one member keeps the reader's reason, and so does one that isn't JSON" {
   expect message_for(`{"design": {"prism": 0}}`)

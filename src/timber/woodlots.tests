@@ -120,6 +120,8 @@ pub fn product(
 // Returns a plot for each count, with that many oaks on it.
 pub fn oaks(counts: [Size]) -> List<List<Text>> { counts.map(count => List.filled(count, oak)) }
 
+pub fn with_defects(defects: Str) -> Woodlot { Woodlot { plots: [[tree(defects: defects)]] } }
+
 // Each file is on one line, unless a value isn't.
 pub fn Woodlot.files(self) -> Files {
   Files { tables: @tables(), sale: @sale(), cruise: @cruise() }
