@@ -28,6 +28,15 @@ head -n "$(wc -l < "$work/report")" "$work/out" | diff "$work/report" -
 tr -s ' ' < "$work/out" | grep -qx 'Standing value 55,412.58 1,091.71 2.0 54,320.87 56,504.29 196'
 test "$(sed '1,/^Plot  /d' "$work/out" | wc -l)" -eq 5000
 
+# These logs overfill a pipe, so the command is still writing when head closes it.
+{
+  status=0
+  "$PROGRAM" --logs example/tables.json example/sale.json "$work/cruise.json" 2> "$work/err" || status=$?
+  echo "$status" > "$work/status"
+} | head -1 > "$work/out"
+test "$(cat "$work/status")" -eq 141
+test ! -s "$work/err"
+
 # With every mill scaling to the nearest inch, they still come out as the example's four plots do.
 sed 's/"lengths"/"scaling": "nearest", &/' example/sale.json > "$work/sale.json"
 "$PROGRAM" example/tables.json "$work/sale.json" example/cruise.json > "$work/expected"

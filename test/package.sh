@@ -39,6 +39,24 @@ fn main() {
   terms.products["sawlog"].scaling = Scaling.nearest
   scaled = timber.appraise(json.decode_strict<Tables>(tables), terms, json.decode_strict<Cruise>(plots))
   Console.print("to the nearest inch: {scaled.total.value()}")
+
+  read_back = timber.appraise(
+    json.decode_strict<Tables>(json.encode(json.decode_strict<Tables>(tables))),
+    json.decode_strict<Sale>(json.encode(json.decode_strict<Sale>(sale))),
+    json.decode_strict<Cruise>(json.encode(json.decode_strict<Cruise>(plots))),
+  )
+  Console.print("written and read back: {read_back.total.value()}")
+
+  misspelled = plots.replace("defects", "defect")
+  lenient = timber.appraise(
+    json.decode_strict<Tables>(tables),
+    json.decode_strict<Sale>(sale),
+    json.decode<Cruise>(misspelled),
+  )
+  Console.print("misspelled, by decode: {lenient.total.value()}")
+  _ = json.decode_strict<Cruise>(misspelled) catch e {
+    Console.print("misspelled, by decode_strict: refused at {e.path}")
+  }
 }
 STET
 
@@ -49,4 +67,7 @@ sugar maple: 28274.60
 white pine: 6108.92
 give or take 63744.47
 to the nearest inch: 57935.70
+written and read back: 55412.58
+misspelled, by decode: 64286.41
+misspelled, by decode_strict: refused at plots.1[0].defect
 EXPECTED

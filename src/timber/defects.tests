@@ -1,6 +1,6 @@
 // What a tree's defects take off its logs and its value.
 import server/scenarios
-import ./woodlots { with_defects }
+import ./woodlots { Woodlot, product, tree, with_defects }
 
 table Rot          | defects: Str                                     | lost: Str            | value: Str {
   same_stretch     | `[{"to": 4, "loss": 60}, {"to": 4, "loss": 60}]` | "64.00"              | "192.00"
@@ -35,4 +35,25 @@ test "a loss of 0 or a grade of 1 is enough for a defect" with scenarios {
     (`[{"from": 7, "to": 9, "loss": 100}]`, "0.00"),
   )
   expect with_defects(defects).worth() == worth
+}
+
+test "a defect whose to is null runs to the tip" with scenarios {
+  expect with_defects(`[{"to": null, "loss": 5}]`).worth() == "243.20"
+}
+
+test "defects that only add up to 100% needn't be cut out" with scenarios {
+  half = `{"from": 7, "to": 9, "loss": 50}`
+  expect with_defects("[{half}, {half}]").worth() == "224.00"
+}
+
+// The log has half a foot of trim, which is the top of this tree.
+fn with_trim(defects: Str) -> Woodlot {
+  Woodlot { products: [product(trim: "0.5")], plots: [[tree(height: "16.5", defects: defects)]] }
+}
+
+test "a defect that's wholly in the trim counts against the log" with scenarios {
+  rotten = with_trim(`[{"from": 16, "loss": 66}]`)
+  expect rotten.logs() == ["sawlog 0.0 16.5 16.0 20.0 250.88 250.88"]
+  expect rotten.worth() == "250.88"
+  expect with_trim(`[{"from": 16, "loss": 100}]`).logs() == ["none"]
 }

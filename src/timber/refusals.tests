@@ -56,6 +56,23 @@ test "a mistake in a file is refused with its reason" with scenarios {
   expect ran.exit_code == 1 and ran.stdout == "" and ran.stderr.contains(mistake.reason)
 }
 
+test "the plots are refused before the sale is, and the sale before a tree" with scenarios {
+  var woodlot = Woodlot {
+    products: [product(volume_table: "doyle")],
+    design: `"fixed_acres": 2`,
+    plots: [[tree(species: "elm")]],
+  }
+
+  expect woodlot.run()
+    == refusal_of("cruise: the plots cover 2 acres (1 of 2 each), but the stand has only 1")
+
+  woodlot.design = `"fixed_acres": 1`
+  expect woodlot.run() == refusal_of(`sawlog: there's no volume table called "doyle"`)
+
+  woodlot.products = [product()]
+  expect woodlot.run() == refusal_of(`cruise: plot 1, tree 1: there's no taper table for "elm"`)
+}
+
 // Where in a tree the mistake is
 
 table TreeMistake | tree: Text                       | why: Str {
@@ -319,6 +336,12 @@ test "only a percentage is called a fraction" {
   expect message_for(`{"margin": 0.125}`) == "line 1: the name at column 2 isn't allowed here"
 }
 
+test "a negative margin isn't called a fraction, and nor is a road named margin" with scenarios {
+  expect Woodlot { margin: "-0.12" }.run() == refusal_of(`sale: "margin": must be 0 to 100`)
+  expect Woodlot { roads: [`"margin": 0.125`] }.run()
+    == refusal_of(`sale: "roads.margin": must have at most 2 digits after the point`)
+}
+
 // A defect's fields
 
 const says_nothing = "needs a loss or a grade"
@@ -348,6 +371,16 @@ test "a defect is valued just when it gives a loss or a grade, whichever fields 
   } else {
     expect (woodlot.worth() == "512.00") == (loss != `"loss": 40`)
   }
+}
+
+test "a defect's from can't be null" with scenarios {
+  expect with_defects(`[{"from": null, "loss": 5}]`).run()
+    == refusal_of("cruise: plot 1, tree 1: defect 1, from: is null")
+}
+
+test "a defect that breaks both of its rules is refused for its heights" with scenarios {
+  expect with_defects(`[{"from": 9, "to": 7}]`).run()
+    == refusal_of("cruise: plot 1, tree 1: defect 1: a defect's from has to be below its to")
 }
 
 // Scaling
@@ -393,6 +426,11 @@ const only_one_design =
 test "a cruise with two designs is told that it may have only one" with scenarios {
   design = each(`"fixed_acres": 1, "prism": 20`, `"prism": 20, "fixed_acres": 1`)
   expect Woodlot { design }.run(each("", "--logs", "--error")) == refusal_of(only_one_design)
+}
+
+test "a design with no member is told what it may be" with scenarios {
+  expect Woodlot { design: "" }.run()
+    == refusal_of(`cruise: "design": must be fixed_acres or prism`)
 }
 
 table DesignMember | text: Str {

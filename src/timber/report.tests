@@ -127,6 +127,34 @@ test "the money adds down when no species can bear the roads" with scenarios {
   ]
 }
 
+// Returns the last rows of the table of money.
+fn money_rows(woodlot: Woodlot, count: Size) -> List<Text> {
+  output_of(woodlot.run()).lines().last_items(count).map(line => cells_of(line))
+}
+
+test "of two species that are worth the same, the first by name bears the odd cent" with scenarios {
+  woodlot = Woodlot {
+    roads: [`"landing": 100.01`],
+    products: [product(prices: `{"oak": 1000, "ash": 1000}`)],
+    plots: [[oak, ash]],
+  }
+
+  expect money_rows(woodlot, 3) == [
+    "ash; 256.00; 0.00; 0.00; 0.00; 0.00; 50.01; 205.99",
+    "oak; 256.00; 0.00; 0.00; 0.00; 0.00; 50.00; 206.00",
+    "Total; 512.00; 0.00; 0.00; 0.00; 0.00; 100.01; 411.99",
+  ]
+}
+
+test "a sale with no products still pays for its roads" with scenarios {
+  woodlot = Woodlot { roads: [`"landing": 100`], products: [] }
+  expect products_in(woodlot) == (["no price"], ["no price"])
+  expect money_rows(woodlot, 2) == [
+    "Unshared roads; 0.00; 0.00; 0.00; 0.00; 0.00; 100.00; -100.00",
+    "Total; 0.00; 0.00; 0.00; 0.00; 0.00; 100.00; -100.00",
+  ]
+}
+
 test "the printed money is the library's, and adds up across and down" (
   seed: u64,
   is_worthless: Bool,
@@ -217,7 +245,7 @@ fn column_of(table: Str, column: Size) -> List<Text> {
 test "a species with no price says so, and is valued at nothing" with scenarios {
   woodlot = Woodlot { plots: [mixed_plot] }
   expect products_in(woodlot) == (["no price", "sawlog"], ["sawlog", "none", "no price"])
-  expect woodlot.run().stdout.lines().last_items(3).map(line => cells_of(line)) == [
+  expect money_rows(woodlot, 3) == [
     "ash; 0.00; 0.00; 0.00; 0.00; 0.00; 0.00; 0.00",
     "oak; 256.00; 0.00; 0.00; 0.00; 0.00; 0.00; 256.00",
     "Total; 256.00; 0.00; 0.00; 0.00; 0.00; 0.00; 256.00",

@@ -81,6 +81,14 @@ test "a stand with no trees has no row for a product or a species" with scenario
   ]
 }
 
+test "a sale with no products has a row for its species, and none for a product" with scenarios {
+  expect errors_for(Woodlot { roads: [`"landing": 100`], products: [] }).rows == [
+    "oak; 0.00; 0.00; -; 0.00; 0.00; -",
+    "Before roads; 0.00; 0.00; -; 0.00; 0.00; -",
+    "Standing value; -100.00; 0.00; -; -100.00; -100.00; -",
+  ]
+}
+
 test "plots that are worth the same have no error in all, though their species do" with scenarios {
   expect errors_for(stand_of([[oak], [ash, ash]])).rows[..4] == [
     "sawlog (board feet); 76,800.00; 160,828.18; 209.4; 0.00; 237,628.18; 48",
