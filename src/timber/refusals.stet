@@ -1,48 +1,57 @@
-// Says where in a file a mistake is, by the names that the forester gave.
+// Words the refusal of a file that the JSON reader rejects: where the mistake is, by the names that
+// the forester gave, and what's wrong there.
 import json
+import timber { WrittenPercent }
+import ./json_paths { Step }
 
-// One step down into a JSON text. An object is `unnamed` until its next member's name is read.
-type Step = member(Text) | unnamed | item(Int)
-
-// Returns the message for an error in reading `source`. The error's own text hides the names that
-// come from the file. Its `path` cuts them short and can't tell a dot in one from a dot between
-// two, so they're found from its offset.
+// Returns the message for an error in reading `source`.
 pub fn describe(error: json.Error, source: [u8]) -> Text {
   offset = error.offset else source.find_invalid_utf8() else return "{error}"
-  var steps = steps_to(source, offset)
+  place = place_of(error, source, offset)
+  if is_in_crowded_design(place, source) { return crowded_design }
 
-  // The reader blames a design's number for whatever follows it.
-  if steps is [:member("design"), :member("fixed_acres" | "prism"), ..]
-      and is_design_crowded(source) {
-    return `"design": takes only one of fixed_acres and prism, and nothing else`
-  }
-
-  // A missing field's offset is its object's.
-  if error.cause is :missing {
-    (before, last) = error.path.cut_last('.')
-    steps.push(:member(last else before))
-  }
-
-  reason = reason_for(error, steps, source[offset..])
-  (_, number) = error.logged_path().cut_text(", line ")
-  line: List<Text> = if number is some(n) { ["line {n}"] } else { [] }
-
-  // A syntax error between two trees is in neither.
-  if steps is [:member("plots"), :member(plot), :item(index), ..]
-      and (steps.size > 3 or error.cause is not :not_json) {
-    place = fields_of(steps[3..]) + line
-    why = if place.is_empty() { "{reason}" } else { "{place.join(", ")}: {reason}" }
-    return "plot {plot}, tree {index + 1}: {why}"
-  }
-
-  if not error.logged_path().has('*') { return "{json.Error { ..error, reason }}" }
-
-  place = [path_of(steps)] + line
-  "\"{place.join(", ")}\": {reason}"
+  reason = reason_for(error, place, source[offset..])
+  word_by_tree(place, error.cause, reason)
+    else word_by_path(place, reason)
+    else "{json.Error { ..error, reason }}"
 }
 
-// Says whether the cruise is JSON, and its first design has more than one member.
-fn is_design_crowded(source: [u8]) -> Bool {
+// Where the mistake is
+
+data Place {
+  steps: List<Step>,
+  // The path as the reader shows it, with * for each name that the file chose, such as a plot's.
+  starred: Text,
+  line: Text?,
+}
+
+fn place_of(error: json.Error, source: [u8], offset: Size) -> Place {
+  // The error's `path` cuts names short, and can't tell a dot in one from a dot between two.
+  var steps = json_paths.steps_to(source, offset)
+
+  // A missing field's offset is its object's.
+  if error.cause is :missing { steps.push(:member(last_name(error.path))) }
+
+  // The error has no field for its line. The reader puts that after the path, and only where it's a
+  // help: when a name is starred, and the value is below the first line.
+  (starred, line) = error.logged_path().cut_text(", line ")
+  Place { steps, starred, line }
+}
+
+fn last_name(path: Str) -> Str {
+  (before, last) = path.cut_last('.')
+  last else before
+}
+
+// What's wrong there
+
+const crowded_design = `"design": takes only one of fixed_acres and prism, and nothing else`
+
+// Says whether the mistake is at the number of a design that has more than one member. The reader
+// blames that number for whatever follows it.
+fn is_in_crowded_design(place: Place, source: [u8]) -> Bool {
+  if place.steps is not [:member("design"), :member("fixed_acres" | "prism"), ..] { return false }
+
   lenient = json.Options { allow_duplicates: true, keep_deeper_raw: true }
   cruise = json.parse_with(source, lenient) catch _ { return false }
   members = cruise.root().as_object() else return false
@@ -52,16 +61,22 @@ fn is_design_crowded(source: [u8]) -> Bool {
 }
 
 // Returns the reader's reason, unless that would mislead. `rest` starts at the refused value.
-fn reason_for(error: json.Error, steps: [Step], rest: [u8]) -> LogLine {
-  is_percent = error.logged_path() == "margin"
-    or steps is [:member("plots"), _, _, :member("defects"), _, :member("loss")]
+fn reason_for(error: json.Error, place: Place, rest: [u8]) -> LogLine {
+  // A road that's named "margin" is starred, so it doesn't pass for the sale's.
+  is_percent = last_name(place.starred) is "margin" | "loss"
 
   // The reader refuses 0.125 for its places, before it gets to the rule of a WrittenPercent.
   if error.cause is :invalid and is_percent and starts_with_fraction(rest) {
-    return "must be 0, or 1 to 100, since 12% is written as 12"
+    return reason_against_fractions()
   }
 
   error.reason
+}
+
+// Returns the words of WrittenPercent's own rule, by reading a fraction that has few enough places.
+fn reason_against_fractions() -> LogLine {
+  refusal = json.find_read_error<WrittenPercent>("0.5") else panic("a fraction is refused")
+  refusal.reason
 }
 
 const number_bytes = ascii_set("0123456789.eE+-")
@@ -70,6 +85,21 @@ const number_bytes = ascii_set("0123456789.eE+-")
 fn starts_with_fraction(text: [u8]) -> Bool {
   unquoted = text.strip_prefix(`"`) else text
   unquoted[..unquoted.skip(0, number_bytes)].to_float() is some(number) and 0.0 < number < 1.0
+}
+
+// The forms of message
+
+// Words a mistake as in `plot 3, tree 1: dbh: …`, or returns none if it isn't in a tree.
+fn word_by_tree(place: Place, cause: json.Cause, reason: LogLine) -> Text? {
+  [:member("plots"), :member(plot), :item(index), ..] = place.steps else return none
+  inside = place.steps[3..]
+
+  // A syntax error between two trees is in neither.
+  if inside.is_empty() and cause is :not_json { return none }
+
+  where_in_tree = place.with_line(fields_of(inside))
+  why = if where_in_tree.is_empty() { "{reason}" } else { "{where_in_tree.join(", ")}: {reason}" }
+  "plot {plot}, tree {index + 1}: {why}"
 }
 
 // Words the steps inside a tree. Its defects count from 1, as trees do.
@@ -82,52 +112,14 @@ fn fields_of(steps: [Step]) -> List<Text> {
   }
 }
 
-fn path_of(steps: [Step]) -> Text {
-  path = steps.map(step => match step {
-    :member(name) => ".{name}"
-    :unnamed => ""
-    :item(index) => "[{index}]"
-  })
+// Words a mistake as the reader does, but with the real names in its path. Returns none if the
+// reader starred no name, since its own message then hides nothing.
+fn word_by_path(place: Place, reason: LogLine) -> Text? {
+  if not place.starred.has('*') { return none }
 
-  path.join("").trim_prefix(".")
+  "\"{place.with_line([json_paths.path_of(place.steps)]).join(", ")}\": {reason}"
 }
 
-// Returns the steps from the top of the text to the value at `offset`. What follows that needn't be
-// JSON.
-fn steps_to(source: [u8], offset: Size) -> List<Step> {
-  var steps = List<Step>(), at = 0
-  while at < offset {
-    start = at
-    at += 1
-    match source[start] {
-      '{' => steps.push(:unnamed)
-      '[' => steps.push(:item(0))
-      '}' | ']' => _ = steps.pop()
-      ',' => if steps.pop() is some(last) {
-        steps.push(if last is :item(index) { :item(index + 1) } else { :unnamed })
-      }
-      '"' => {
-        at = end_of_string(source, at)
-        if steps.last() is some(:unnamed)
-            and source[start..at].utf8() is some(quoted)
-            and json.unquote(quoted) is some(name) {
-          steps[steps.size - 1] = :member(name)
-        }
-      }
-      else => {}
-    }
-  }
-
-  steps
-}
-
-// Returns the offset just past the closing quote, or the end of the text if there's none.
-fn end_of_string(source: [u8], inside: Int) -> Int {
-  var at = inside
-  while at < source.size {
-    if source[at] == '"' { return at + 1 }
-    at += if source[at] == '\\' { 2 } else { 1 }
-  }
-
-  source.size
+fn Place.with_line(self, take parts: List<Text>) -> List<Text> {
+  if @line is some(number) { parts + ["line {number}"] } else { parts }
 }
