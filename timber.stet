@@ -7,10 +7,10 @@ import ./src/cruise
 import ./src/intervals
 import ./src/logs
 import ./src/market
+import ./src/measurements
 import ./src/reliability
 import ./src/spread
 import ./src/statements
-import ./src/stems
 import ./src/student
 import ./src/taper
 import ./src/units
@@ -70,8 +70,8 @@ pub type Design = cruise.Design
 pub type Acres = cruise.Acres
 pub type PlotAcres = cruise.PlotAcres
 pub type BasalAreaFactor = cruise.BasalAreaFactor
-pub type Tree = stems.Tree
-pub type Defect = stems.Defect
+pub type Tree = measurements.Tree
+pub type Defect = measurements.Defect
 
 // The answers
 pub type Appraisal = appraisal.Appraisal

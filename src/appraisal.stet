@@ -7,9 +7,10 @@ import ./bucking
 import ./cruise { Cruise, Design, Total }
 import ./logs { Account, Log }
 import ./market { Offer, Sale, Tables }
+import ./measurements { Tree }
 import ./rules
 import ./statements { Statement, adds_up, before_roads }
-import ./stems { Stem, Tree }
+import ./stems { Stem }
 import ./taper { Taper }
 import ./units { Amount, Dbh, Usd }
 import ./volumes { Unit }

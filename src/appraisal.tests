@@ -3,6 +3,7 @@ import sim
 import tasks
 import ./drawn { Job }
 import ./market { Product }
+import ./measurements { Defect }
 import ./model
 import ./samples { cruise_of, pulp, sale, sale_of, sawlog, tables, tree }
 import ./taper
@@ -82,7 +83,7 @@ test "a stand is valued by species" {
 }
 
 test "defects come off the volume and the value" {
-  rotten = Tree { ..short("oak"), defects: [stems.Defect { loss: 25 }] }
+  rotten = Tree { ..short("oak"), defects: [Defect { loss: 25 }] }
   found = appraise(tables(), long_logs(), cruise_of([[rotten]]))
   expect found.species[0].volumes[0].volume == 9075
   expect found.total == Statement {
@@ -142,10 +143,10 @@ test "a margin or a loss between 0 and 1 can't be read, built or set" {
   expect (json.try_decode<Sale>(terms) is none) == is_fraction
   expect is_stopped(() => Sale { ..sale(), margin: percent }.margin == percent) == is_fraction
 
-  rotten = cruise_of([[tree("oak", [stems.Defect { loss: 50 }])]])
+  rotten = cruise_of([[tree("oak", [Defect { loss: 50 }])]])
   sample = json.encode(rotten).replace("50.00", "{percent}")
   expect (json.try_decode<Cruise>(sample) is none) == is_fraction
-  expect is_stopped(() => stems.Defect { loss: percent }.loss == percent) == is_fraction
+  expect is_stopped(() => Defect { loss: percent }.loss == percent) == is_fraction
   expect is_fraction == is_stopped(() => {
     var edited = copy rotten
     edited.plots["P1"][0].defects[0].loss = percent
@@ -155,12 +156,12 @@ test "a margin or a loss between 0 and 1 can't be read, built or set" {
 
 test "a defect that gives neither a loss nor a grade can't be read or built" {
   sim.allow_panics(1)
-  expect is_stopped(() => stems.Defect { from: 7, to: 9 }.from == 7)
-  expect not is_stopped(() => stems.Defect { from: 7, to: 9, loss: 0 }.from == 7)
-  expect not is_stopped(() => stems.Defect { from: 7, to: 9, grade: 1 }.from == 7)
+  expect is_stopped(() => Defect { from: 7, to: 9 }.from == 7)
+  expect not is_stopped(() => Defect { from: 7, to: 9, loss: 0 }.from == 7)
+  expect not is_stopped(() => Defect { from: 7, to: 9, grade: 1 }.from == 7)
 
   // This reader skips a misspelled name, which leaves the defect with nothing.
-  rotten = json.encode(cruise_of([[tree("oak", [stems.Defect { loss: 50 }])]]))
+  rotten = json.encode(cruise_of([[tree("oak", [Defect { loss: 50 }])]]))
   expect json.try_decode<Cruise>(rotten) is not none
   expect json.try_decode<Cruise>(rotten.replace("loss", "los")) is none
 }
@@ -254,7 +255,7 @@ fn Drawn.measured(self) -> Tree {
     dbh: Dbh.units(@dbh),
     height: Feet.units(@height()),
     usable_height: Feet.units(@height() - @unusable),
-    defects: @faults.map(fault => stems.Defect {
+    defects: @faults.map(fault => Defect {
       from: Feet.units(fault.from),
       to: Feet.units(fault.end(@height())),
       loss: Percent(percent_of(fault.loss)),

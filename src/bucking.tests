@@ -1,6 +1,6 @@
 import ./market { Product }
+import ./measurements { Defect, Tree }
 import ./samples { pulp, sale, sale_of, sawlog, stem_of, tables, tree }
-import ./stems { Defect, Tree }
 import ./units { LogLength }
 import ./volumes { Row, VolumeTable }
 

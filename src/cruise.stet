@@ -1,7 +1,7 @@
 // The sample plots, and how they scale up to the whole stand.
 import big { Integer }
 import json { Json }
-import ./stems { Tree }
+import ./measurements { Tree }
 import ./units { Amount, Dbh, Usd }
 
 pub type Acres = Decimal(2) where 0 < it <= 1_000_000

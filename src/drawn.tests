@@ -3,7 +3,7 @@
 import random { Rng }
 import ./cruise { Acres, BasalAreaFactor, Cruise, Design, PlotAcres }
 import ./market { Miles, Price, PricePerMile, Product, RoadCost, Sale, Tables }
-import ./stems { Defect, Tree }
+import ./measurements { Defect, Tree }
 import ./taper { PercentOfDbh, Point, Taper }
 import ./units { Dbh, Feet, Inches, LogLength, Percent, WrittenPercent }
 import ./volumes { Row, Unit, Volume, VolumeTable }

@@ -1,6 +1,6 @@
 import ./market { Product }
+import ./measurements { Defect, Tree }
 import ./samples { pulp, sale_of, sawlog, stem_of, tables, tree }
-import ./stems { Defect, Tree }
 
 // Cuts the product's longest log.
 fn cut_from(pine: Tree, product: Product, bottom: Feet) -> Log? {

@@ -3,7 +3,7 @@
 import math
 import ./cruise { Cruise }
 import ./market { Product, Sale, Tables }
-import ./stems { Tree }
+import ./measurements { Tree }
 import ./units { Feet }
 
 pub data Log {

@@ -2,9 +2,9 @@ import ./cruise { Design }
 import ./drawn { Job }
 import ./logs { Log }
 import ./market { Product }
+import ./measurements { Tree }
 import ./model
 import ./samples { cruise_of, pulp, sale, sale_of, sawlog, tables, tree }
-import ./stems { Tree }
 import ./taper { Point, Taper }
 import ./volumes { Row, VolumeTable }
 

@@ -5,7 +5,8 @@ part proofs/rules
 import ./bucking
 import ./logs { Log, Rates }
 import ./market { Offer, Product, Sale, Tables }
-import ./stems { Stem, Tree }
+import ./measurements { Tree }
+import ./stems { Stem }
 import ./taper { Taper, diameter_at }
 import ./units { Feet, Inches, LogLength }
 import ./volumes { listed_volume }

@@ -1,7 +1,8 @@
 // Tables and terms that the tests share, with numbers that are easy to work by hand.
 import ./cruise { Cruise }
 import ./market { Offer, Product, Sale, Tables }
-import ./stems { Defect, Stem, Tree }
+import ./measurements { Defect, Tree }
+import ./stems { Stem }
 import ./taper { Point, Taper }
 import ./volumes { Row, Volume, VolumeTable }
 

@@ -1,69 +1,7 @@
-// A measured tree, and the stem that can be cut from it.
-import json { Json }
+// The stem that can be cut from a measured tree: how thick and how sound each stretch of it is.
+import ./measurements { Defect, Tree }
 import ./taper { Taper }
-import ./units { Dbh, Feet, Grade, Inches, Percent, TreeHeight, WrittenPercent }
-
-pub data Tree {
-  species: Text,
-  dbh: Dbh,
-  height: TreeHeight,
-  usable_height: Feet? = none,  // where a fork or a break ends the stem, if below the tip
-  defects: List<Defect> = [],
-}
-  where (usable_height else 0) <= height, "usable_height is above the tree's height",
-    defects.all(defect => defect.from < height and (defect.to else 0) <= height),
-    "a defect is above the tree's height"
-
-// A faulty or a graded stretch of the stem. With no heights, it's the whole stem.
-pub data Defect {
-  from: Feet = 0,
-  to: Feet? = none,
-  loss: WrittenPercent? = none,  // how much of it is unsound. At 100, it has to be cut out
-  grade: Grade? = none,          // the best grade of a log that includes any of it
-}
-  where to is not some(top) or from < top, "a defect's from has to be below its to",
-    loss is not none or grade is not none, "needs a loss or a grade"
-
-// A Defect as it's written in JSON, where `to` may be null but `loss` and `grade` may not. A loss
-// that a spreadsheet left empty would otherwise pass for sound wood.
-data WrittenDefect {
-  from: Feet = 0,
-  to: Feet?? = none,
-  loss: WrittenPercent? = none,
-  grade: Grade? = none,
-} where to is not some(some(top)) or from < top, "a defect's from has to be below its to"
-
-pub WrittenDefect is Json { null_is_none = false }
-
-pub Defect is StandIn {
-  fn stand_in(self) -> WrittenDefect {
-    WrittenDefect { from: @from, to: @to.map(top => some(top)), loss: @loss, grade: @grade }
-  }
-
-  rejection = "needs a loss or a grade"
-
-  fn from_stand_in(take written: WrittenDefect) -> Defect? {
-    if written.loss is none and written.grade is none { return none }
-
-    Defect {
-      from: written.from,
-      to: written.to else none,
-      loss: written.loss,
-      grade: written.grade,
-    }
-  }
-}
-
-// With no loss the wood is sound, and with no grade it's of the best.
-fn Defect.unsound(self) -> Percent { @loss else 0 }
-fn Defect.best_grade(self) -> Grade { @grade else 1 }
-
-// Returns how much of the stretch from `bottom` to `top` has this defect, in tenths of a foot.
-fn Defect.overlap(self, bottom: Feet, top: Feet) -> Int {
-  claim result == tenths_covered(self, bottom, top) by { count_covered(self, bottom, top) }
-
-  max(min(top, @to else top).units - max(bottom, @from).units, 0)
-}
+import ./units { Feet, Grade, Inches, Percent }
 
 // The usable stem runs from `stump` to `top`, and is empty if `top` isn't the higher.
 pub type Stem {
@@ -125,7 +63,7 @@ fn running_losses(defects: [Defect], top: Feet) -> List<Int> {
     invariant are_running_losses(defects, Feet.units(at), lost_below)
 
     losses = defects.sum(
-      defect => defect.overlap(Feet.units(at), Feet.units(at + 1)) * defect.unsound().units
+      defect => overlap(defect, Feet.units(at), Feet.units(at + 1)) * defect.unsound().units
     )
     lost_below.push(lost_below[at] + min(losses, Percent(100).units))
   }
@@ -146,7 +84,7 @@ pub fn Stem.is_fit(self, bottom: Feet, top: Feet, worst_grade: Grade?) -> Bool {
   claim result == is_clear(@defects, bottom, top, worst_grade)
 
   @defects.all(defect => {
-    defect.overlap(bottom, top) == 0
+    overlap(defect, bottom, top) == 0
       or (defect.unsound() < 100
         and (worst_grade is not some(worst) or defect.best_grade() <= worst))
   })
@@ -167,6 +105,13 @@ pub fn Stem.loss(self, bottom: Feet, top: Feet) -> Percent {
   length = top.units - bottom.units
   lost = @lost_below[top.units] - @lost_below[bottom.units]
   Percent.units((lost + length / 2) / length)
+}
+
+// Returns how much of the stretch from `bottom` to `top` has this defect, in tenths of a foot.
+fn overlap(defect: Defect, bottom: Feet, top: Feet) -> Int {
+  claim result == tenths_covered(defect, bottom, top) by { count_covered(defect, bottom, top) }
+
+  max(min(top, defect.to else top).units - max(bottom, defect.from).units, 0)
 }
 
 // Says that each defect that reaches into the log is one that its product allows.

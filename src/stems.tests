@@ -1,3 +1,5 @@
+import ./units { WrittenPercent }
+
 // This tree loses an inch in every four feet.
 fn stem_with(defects: List<Defect>, usable_height: Feet? = none) -> Stem {
   cone: Taper = [taper.Point { height: 0, diameter: 100 }, taper.Point { height: 100, diameter: 0 }]
