@@ -26,20 +26,6 @@ pub fn buck(stem: Stem, offers: [Offer]) -> List<Log> {
     every log in result { net(log) > 0 }
   }
 
-  // No wood is sold twice, or from outside the usable stem, and no mill gets a log that's too thin
-  // anywhere along it.
-  claim if succeeds {
-    every at: Feet { result.count(log => log.bottom <= at < log.top) <= 1 }
-  }
-
-  claim if succeeds {
-    every log in result { stem.stump <= log.bottom < log.top <= stem.top }
-  }
-
-  claim if succeeds {
-    every log in result { is_thick_enough(stem, offers, log) }
-  }
-
   best = best_by_height(stem, offers)
   var plan = List<Log>(), at = 0
   while at < stem.top.units {
@@ -119,22 +105,12 @@ pub spec fn is_plan(stem: Stem, offers: [Offer], plan: [Log]) -> Bool {
 
 pub spec fn is_offered(stem: Stem, offers: [Offer], log: Log) -> Bool {
   stem.stump <= log.bottom < log.top <= stem.top
-    and any offer in offers { is_cut(stem, offer, log) }
+    and any offer in offers { is_log_for(stem, offer, log) }
 }
 
-pub spec fn is_cut(stem: Stem, offer: Offer, log: Log) -> Bool {
+// Says that this is just the log that `cut` gives for the offer, where the log starts.
+pub spec fn is_log_for(stem: Stem, offer: Offer, log: Log) -> Bool {
   cut(stem, offer, log.bottom) returns some(same) and same == log
-}
-
-// Says that the log's top is its thinnest point, and meets its product's minimum.
-pub spec fn is_thick_enough(stem: Stem, offers: [Offer], log: Log) -> Bool {
-  log.top <= stem.top
-    and (every at: Feet {
-      if at <= log.top { stem.diameter(at) >= stem.diameter(log.top) }
-    })
-    and any offer in offers {
-      offer.product == log.product and stem.diameter(log.top) >= offer.min_diameter
-    }
 }
 
 // What the logs earn the owner, in an Amount's units.

@@ -17,7 +17,7 @@ pub data Interval {
 // Returns the interval around `estimate`. The `sums` are its plots', as `Spread.new` takes them.
 pub fn around(sample: Cruise, goal: Goal, sums: [Integer], estimate: Total) -> Interval {
   claim if succeeds { result.estimate == estimate and is_range(result) }
-  claim if succeeds { is_harmless(sample, result) }
+  claim if succeeds { is_plausible(sample, result) }
 
   error: Total = if sample.is_full_tally() {
     0
@@ -45,7 +45,7 @@ pub fn less_roads(
   roads: Total,
 ) -> Interval {
   claim if succeeds { is_moved(before, roads.units, result) }
-  claim if succeeds and is_harmless(sample, before) { is_harmless(sample, result) }
+  claim if succeeds and is_plausible(sample, before) { is_plausible(sample, result) }
 
   estimate = before.estimate - roads
   Interval {
@@ -88,7 +88,7 @@ pub spec fn is_moved(before: Interval, roads: Int, after: Interval) -> Bool {
 
 // Says that the range holds its estimate, that a stand that was wholly measured has no error, and
 // that the plots needed could be measured.
-pub spec fn is_harmless(sample: Cruise, interval: Interval) -> Bool {
+pub spec fn is_plausible(sample: Cruise, interval: Interval) -> Bool {
   interval.low <= interval.estimate <= interval.high
     and (not cruise.covers_the_stand(sample)
       or (interval.error == 0 and interval.low == interval.high))

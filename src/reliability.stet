@@ -62,10 +62,10 @@ pub fn appraise_with_error(tables: Tables, sale: Sale, sample: Cruise, goal: Goa
 
   // No row's range misses its estimate, and plots that cover the whole stand have no error.
   claim if succeeds {
-    (every row in result.products { intervals.is_harmless(sample, row.volume) })
-      and (every row in result.species { intervals.is_harmless(sample, row.before_roads) })
-      and intervals.is_harmless(sample, result.before_roads)
-      and intervals.is_harmless(sample, result.standing_value)
+    (every row in result.products { intervals.is_plausible(sample, row.volume) })
+      and (every row in result.species { intervals.is_plausible(sample, row.before_roads) })
+      and intervals.is_plausible(sample, result.before_roads)
+      and intervals.is_plausible(sample, result.standing_value)
   }
 
   // A single plot is refused unless it's the whole stand, and no other cruise has too few.
@@ -104,7 +104,7 @@ fn product_intervals(
 ) -> List<ProductInterval> {
   claim if succeeds { are_product_rows(sale.products.keys(), found, result) }
   claim if succeeds {
-    every row in result { intervals.is_harmless(sample, row.volume) }
+    every row in result { intervals.is_plausible(sample, row.volume) }
   }
 
   lines = found.species.flat_map(each => each.volumes)
@@ -132,7 +132,7 @@ fn species_intervals(
 ) -> List<SpeciesInterval> {
   claim if succeeds { are_species_rows(found, result) }
   claim if succeeds {
-    every row in result { intervals.is_harmless(sample, row.before_roads) }
+    every row in result { intervals.is_plausible(sample, row.before_roads) }
   }
 
   by_species = cut.group_by(tree => tree.species)

@@ -77,7 +77,7 @@ proof fn saleable_is_cut(
   require is_saleable(tables, sale, tree, log),
     offer.product == log.product,
     offer.length == log.length
-  claim bucking.is_cut(stem, offer, log)
+  claim bucking.is_log_for(stem, offer, log)
 
   prove logs.is_permitted(stem, offer, log.bottom)
   prove not logs.is_off_table(stem, offer, log.bottom)
