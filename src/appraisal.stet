@@ -1,5 +1,5 @@
-// The library's entry points. `cut_sample` divides the measured trees into logs, and `appraise`
-// values the stand.
+// Appraises a stand. `cut_sample` divides the measured trees into logs, and `appraise` scales them
+// up to the stand's value.
 part appraisal_terms
 
 import big
@@ -121,69 +121,19 @@ pub data ProductVolume { product: Text, volume: Total, unit: Unit }
 
 // Returns what the standing timber is worth.
 pub fn appraise(tables: Tables, sale: Sale, sample: Cruise) -> Appraisal {
-  spec road_costs = sale.roads.values().sum(cost => cost.units)
-
-  // Each species' trees, volumes and money are those of its own cut trees, averaged over all the
-  // plots.
   claim if succeeds {
-    cut_sample(tables, sale, sample) returns cut and every each in result.species {
-      is_average(tables, sale, sample, cut.filter(tree => tree.species == each.name), each)
-    }
+    cut_sample(tables, sale, sample) returns cut and is_appraisal(tables, sale, sample, cut, result)
   }
 
   // Plots that cover more than their stand are never valued.
   claim if succeeds { cruise.plots_fit(sample) }
-
-  // Each species that was measured is listed once, in order of name, and no other is.
-  claim if succeeds {
-    cut_sample(tables, sale, sample) returns cut
-      and are_names(cut, result.species.map(each => each.name))
-  }
-
-  // The total is the species' lines added up, less each road cost once.
-  claim if succeeds {
-    adds_up(result.species.map(each => each.money), result.total)
-  }
-
-  claim if succeeds { result.total.roads.units == road_costs }
-
-  // The species' shares are that same cost, and not a second one.
-  claim if succeeds {
-    result.species.map(each => each.money).sum(money => money.roads.units)
-      == if result.species.map(each => each.money).any(money => before_roads(money) > 0) {
-        road_costs
-      } else {
-        0
-      }
-  }
-
-  // Each share follows its species' value.
-  claim if succeeds {
-    statements.are_fair_shares(result.species.map(each => each.money), road_costs)
-  }
 
   appraise_cut(tables, sale, sample, cut_sample(tables, sale, sample))
 }
 
 // Does the rest of `appraise`, for a caller that needs the logs too. Cutting them is the slow part.
 internal fn appraise_cut(tables: Tables, sale: Sale, sample: Cruise, cut: [CutTree]) -> Appraisal {
-  // These are the claims of `appraise`, for any cut trees.
-  spec road_costs = sale.roads.values().sum(cost => cost.units)
-  claim if succeeds {
-    every each in result.species {
-      is_average(tables, sale, sample, cut.filter(tree => tree.species == each.name), each)
-    }
-  }
-
-  claim if succeeds { are_names(cut, result.species.map(each => each.name)) }
-  claim if succeeds {
-    lines = result.species.map(each => each.money)
-    borne = if lines.any(line => before_roads(line) > 0) { road_costs } else { 0 }
-    adds_up(lines, result.total)
-      and result.total.roads.units == road_costs
-      and lines.sum(line => line.roads.units) == borne
-      and statements.are_fair_shares(lines, road_costs)
-  }
+  claim if succeeds { is_appraisal(tables, sale, sample, cut, result) }
 
   by_species = cut.group_by(tree => tree.species)
   names = names_in(by_species)

@@ -35,6 +35,33 @@ spec fn is_cut(tables: Tables, sale: Sale, measured: Measured, cut: CutTree) -> 
     and rules.is_most_valuable(tables, sale, tree, cut.logs)
 }
 
+// Says that this is the appraisal of these cut trees.
+spec fn is_appraisal(
+  tables: Tables,
+  sale: Sale,
+  sample: Cruise,
+  cut: [CutTree],
+  found: Appraisal,
+) -> Bool {
+  lines = found.species.map(each => each.money)
+  road_costs = sale.roads.values().sum(cost => cost.units)
+  borne = if lines.any(line => before_roads(line) > 0) { road_costs } else { 0 }
+
+  // Each species that was measured is listed once, in order of name, and no other is.
+  are_names(cut, found.species.map(each => each.name))
+    // Its trees, volumes and money are those of its own cut trees, averaged over all the plots.
+    and (every each in found.species {
+      is_average(tables, sale, sample, cut.filter(tree => tree.species == each.name), each)
+    })
+    // The total is the species' lines added up, less each road cost once.
+    and adds_up(lines, found.total)
+    and found.total.roads.units == road_costs
+    // The species' shares are that same cost, and not a second one.
+    and lines.sum(line => line.roads.units) == borne
+    // Each share follows its species' value.
+    and statements.are_fair_shares(lines, road_costs)
+}
+
 spec fn are_names(cut: [CutTree], names: [Text]) -> Bool {
   (every tree in cut { names.has(tree.species) })
     and (every name in names { cut.any(tree => tree.species == name) })

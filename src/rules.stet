@@ -1,5 +1,5 @@
 // What the library promises of a tree's logs, in terms of the caller's own tables, sale and
-// measurements. Nothing here runs. The entry points in appraisal.stet claim it.
+// measurements. Nothing here runs. `cut_sample` claims it of every tree.
 part proofs/rules
 
 import ./bucking
