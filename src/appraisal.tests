@@ -274,7 +274,7 @@ test "each species is worth what a plain model says" (plots: DrawnPlots, by_pris
     expected = model.species_value(tables(), sale(), sample, species.name)
 
     // Five lines are each rounded by up to half a cent, and the logs by far less.
-    expect (F64(money.value() + money.roads) - expected).abs() < 0.03
+    expect (F64(money.value_before_roads()) - expected).abs() < 0.03
   }
 
   // Roads change nothing but the bottom line.
@@ -361,15 +361,15 @@ test "in any job, the trees, volumes and money are those of a plain model" (seed
     == Set.of(cut.map(each => each.species)).keys().sorted()
 
   roads = job.sale.roads.values().sum(cost => Usd(cost))
-  before_roads = found.species.sum(each => each.money.value() + each.money.roads)
+  before_roads = found.species.sum(each => each.money.value_before_roads())
   expect found.total.roads == roads and found.total.value() == before_roads - roads
 
   // Rounding its lines can leave a species a cent below nothing.
-  whole = found.species.sum(each => max(each.money.value() + each.money.roads, 0))
+  whole = found.species.sum(each => max(each.money.value_before_roads(), 0))
   for species in found.species {
     expect_modeled_species(job, cut.filter(each => each.species == species.name), species)
 
-    value = species.money.value() + species.money.roads
+    value = species.money.value_before_roads()
     share = if value > 0 { F64(roads) * F64(value) / F64(whole) } else { 0.0 }
     expect (F64(species.money.roads) - share).abs() < 0.01
   }

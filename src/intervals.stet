@@ -1,5 +1,4 @@
 // The range that the sample allows around one of the appraisal's figures.
-import big { Integer }
 import ./cruise { Cruise, TooLarge, Total }
 import ./spread { Goal, PlotsNeeded, Spread }
 
@@ -14,15 +13,16 @@ pub data Interval {
   plots_needed: PlotsNeeded?,  // none if there's no percent, or just one plot
 }
 
-// Returns the interval around `estimate`. The `sums` are its plots', as `Spread.new` takes them.
-pub fn around(sample: Cruise, goal: Goal, sums: [Integer], estimate: Total) -> Interval {
+// Returns the interval around `estimate`. Only a single plot that's the whole stand may come with
+// no spread.
+pub fn around(sample: Cruise, goal: Goal, plot_spread: Spread?, estimate: Total) -> Interval {
   claim if succeeds { result.estimate == estimate and is_range(result) }
   claim if succeeds { is_plausible(sample, result) }
 
   error: Total = if sample.is_full_tally() {
     0
   } else {
-    Spread.new(sample, sums).error(sample, goal.confidence)
+    (plot_spread else panic("any other single plot was refused")).error(sample, goal.confidence)
   }
 
   Interval {
@@ -32,7 +32,7 @@ pub fn around(sample: Cruise, goal: Goal, sums: [Integer], estimate: Total) -> I
     // Rounding its lines can leave a species a cent below nothing.
     low: if estimate > error { estimate - error } else { min(estimate, 0) },
     high: estimate.checked_add(error) else fail TooLarge {},
-    plots_needed: plots_needed(sample, goal, sums, estimate),
+    plots_needed: plots_needed(sample, goal, plot_spread, estimate),
   }
 }
 
@@ -40,7 +40,7 @@ pub fn around(sample: Cruise, goal: Goal, sums: [Integer], estimate: Total) -> I
 pub fn less_roads(
   sample: Cruise,
   goal: Goal,
-  sums: [Integer],
+  plot_spread: Spread?,
   before: Interval,
   roads: Total,
 ) -> Interval {
@@ -54,7 +54,7 @@ pub fn less_roads(
     percent: percent_of(before.error, estimate),
     low: before.low - roads,
     high: before.high - roads,
-    plots_needed: plots_needed(sample, goal, sums, estimate),
+    plots_needed: plots_needed(sample, goal, plot_spread, estimate),
   }
 }
 
@@ -64,10 +64,10 @@ fn percent_of(error: Total, estimate: Total) -> ErrorPercent? fails TooLarge {
   ErrorPercent(100).mul_div(error.units, estimate.units, :half_up) else fail TooLarge {}
 }
 
-fn plots_needed(sample: Cruise, goal: Goal, sums: [Integer], estimate: Total) -> PlotsNeeded? {
-  if estimate <= 0 or sample.plots.size == 1 { return none }
+fn plots_needed(sample: Cruise, goal: Goal, plot_spread: Spread?, estimate: Total) -> PlotsNeeded? {
+  if estimate <= 0 { return none }
 
-  Spread.new(sample, sums).plots_needed(sample, goal, estimate)
+  (try plot_spread).plots_needed(sample, goal, estimate)
 }
 
 // Says that the range is the estimate give or take the error, where the low stops at 0, but is

@@ -6,9 +6,11 @@ fn sample() -> Cruise {
   Cruise { ..cruise_of([[], []]), acres: 8, design: :fixed_acres(3) }
 }
 
-fn sums(amount: Amount = 3.75) -> List<Integer> { [sample().design.weigh(amount, 20)] }
+fn spread_in(plots: Cruise, amount: Amount = 3.75) -> Spread? {
+  Spread.of(plots, [plots.design.weigh(amount, 20)])
+}
 
-fn at(estimate: Total) -> Interval { around(sample(), Goal {}, sums(), estimate) }
+fn at(estimate: Total) -> Interval { around(sample(), Goal {}, spread_in(sample()), estimate) }
 
 test "the range is the estimate, give or take the error" {
   expect at(200) == Interval {
@@ -35,7 +37,7 @@ test "an estimate of 0 or less has no percent, and no plots needed" {
 }
 
 test "roads move the range, and the rest follows the new estimate" {
-  expect less_roads(sample(), Goal {}, sums(), at(200), 190) == Interval {
+  expect less_roads(sample(), Goal {}, spread_in(sample()), at(200), 190) == Interval {
     estimate: 10,
     error: 15.79,
     percent: 157.9,
@@ -47,7 +49,7 @@ test "roads move the range, and the rest follows the new estimate" {
 
 test "a single plot that covers the stand has no error, and no plots needed" {
   whole = Cruise { ..cruise_of([[]]), design: :fixed_acres(10) }
-  expect around(whole, Goal {}, sums(), 5)
+  expect around(whole, Goal {}, spread_in(whole), 5)
     == Interval { estimate: 5, error: 0, percent: 0, low: 5, high: 5, plots_needed: none }
 }
 
@@ -57,6 +59,6 @@ test "a high or a percent that can't be held is refused" {
   expect at(most - 15.78) fails TooLarge {}
 
   vast = Cruise { ..sample(), acres: 1_000_000 }
-  expect around(vast, Goal {}, sums(1_000_000_000), 1).high > 1
-  expect around(vast, Goal {}, sums(1_000_000_000), 0.01) fails TooLarge {}
+  expect around(vast, Goal {}, spread_in(vast, 1_000_000_000), 1).high > 1
+  expect around(vast, Goal {}, spread_in(vast, 1_000_000_000), 0.01) fails TooLarge {}
 }

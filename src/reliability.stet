@@ -4,8 +4,8 @@ import ./appraisal { Appraisal, CutTree, ProductVolume }
 import ./cruise { Cruise, TooLarge, Total }
 import ./intervals { Interval }
 import ./market { Sale, Tables }
-import ./spread { Goal }
-import ./statements { Statement }
+import ./spread { Goal, Spread }
+import ./statements
 import ./units { Amount, Usd }
 import ./volumes { Unit }
 
@@ -78,14 +78,15 @@ pub fn appraise_with_error(tables: Tables, sale: Sale, sample: Cruise, goal: Goa
   if sample.plots.size == 1 and not sample.is_full_tally() { fail TooFewPlots {} }
 
   by_plot = values_by_plot(sample, cut)
-  sums = by_plot.values()
-  before_roads = intervals.around(sample, goal, sums, value_before_roads(found.total))
+  value_spread = Spread.of(sample, by_plot.values())
+  estimate = Total.units(found.total.value_before_roads().units)
+  before_roads = intervals.around(sample, goal, value_spread, estimate)
   roads = Total.units(found.total.roads.units)
   Reliability {
     products: product_intervals(sale, sample, goal, cut, found),
     species: species_intervals(sample, goal, cut, found),
     before_roads,
-    standing_value: intervals.less_roads(sample, goal, sums, before_roads, roads),
+    standing_value: intervals.less_roads(sample, goal, value_spread, before_roads, roads),
     plots: sample.plots.map((name, trees) => PlotValue {
       name,
       trees: trees.size,
@@ -117,7 +118,8 @@ fn product_intervals(
     own = lines.filter(line => line.product == product)
     if own.is_empty() { continue }
 
-    volume = intervals.around(sample, goal, by_product[product].values(), total_volume(own))
+    volume_spread = Spread.of(sample, by_product[product].values())
+    volume = intervals.around(sample, goal, volume_spread, total_volume(own))
     rows.push(ProductInterval { product, unit: own[0].unit, volume })
   }
 
@@ -137,10 +139,11 @@ fn species_intervals(
 
   by_species = cut.group_by(tree => tree.species)
   found.species.map(each => {
-    sums = values_by_plot(sample, by_species[each.name]).values()
+    value_spread = Spread.of(sample, values_by_plot(sample, by_species[each.name]).values())
+    estimate = Total.units(each.money.value_before_roads().units)
     SpeciesInterval {
       name: each.name,
-      before_roads: intervals.around(sample, goal, sums, value_before_roads(each.money)),
+      before_roads: intervals.around(sample, goal, value_spread, estimate),
     }
   })
 }
@@ -173,10 +176,6 @@ fn volumes_by_product(sample: Cruise, trees: [CutTree]) -> Map<Text, PlotSums> {
   }
 
   by_product
-}
-
-fn value_before_roads(money: Statement) -> Total {
-  Total.units(Statement { ..money, roads: 0 }.value().units)
 }
 
 fn total_volume(lines: [ProductVolume]) -> Total fails TooLarge {

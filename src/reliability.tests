@@ -199,7 +199,7 @@ test "in any job, each row and each plot is what a plain model says" (
   expect found.species.map(row => row.name) == usual.species.map(each => each.name)
   for at, row in found.species {
     money = usual.species[at].money
-    expect_range(row.before_roads, Total.units((money.value() + money.roads).units))
+    expect_range(row.before_roads, Total.units(money.value_before_roads().units))
     expect_modeled(sample, goal, row.before_roads, estimates_of(sample, cut, (species, log) => {
       if species == row.name { log.value() } else { 0 }
     }))

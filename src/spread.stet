@@ -27,9 +27,11 @@ fn Fraction.times(self, numerator: Int, denominator: Int) -> Fraction {
 }
 
 // Takes the sum of what each plot's trees weigh. A plot that has none of the figure may be left
-// out, and still counts.
-pub fn Spread.new(sample: Cruise, sums: [Integer]) -> Spread {
-  require sums.size <= sample.plots.size and sample.plots.size >= 2
+// out, and still counts. Returns none for a single plot, which has no other to disagree with.
+pub fn Spread.of(sample: Cruise, sums: [Integer]) -> Spread? {
+  require sums.size <= sample.plots.size
+
+  if sample.plots.size == 1 { return none }
 
   var total = Integer.from_int(0), squares = Integer.from_int(0)
   for sum in sums {

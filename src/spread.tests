@@ -8,7 +8,8 @@ fn plots_of(count: Int, acres: Acres, design: Design = :fixed_acres(0.2)) -> Cru
 
 // Each amount is all that one plot has, on a tree of 20 inches.
 fn spread_of(sample: Cruise, amounts: [Amount]) -> Spread {
-  Spread.new(sample, amounts.map(amount => sample.design.weigh(amount, 20)))
+  Spread.of(sample, amounts.map(amount => sample.design.weigh(amount, 20)))
+    else panic("there are two plots or more")
 }
 
 const four_plots: List<Amount> = [768, 1024, 1024, 1280]

@@ -16,7 +16,13 @@ pub data Statement {
 pub fn Statement.value(self) -> Usd {
   claim result.units == before_roads(self) - @roads.units
 
-  @gross - @defects - @felling - @hauling - @margin - @roads
+  @value_before_roads() - @roads
+}
+
+internal fn Statement.value_before_roads(self) -> Usd {
+  claim result.units == before_roads(self)
+
+  @gross - @defects - @felling - @hauling - @margin
 }
 
 pub spec fn before_roads(statement: Statement) -> Int {
@@ -84,7 +90,7 @@ pub fn share_roads(species: [Statement], roads: Usd) -> List<Statement> {
 
   claim are_fair_shares(result, roads.units)
 
-  weights = species.map(each => max(Statement { ..each, roads: 0 }.value().units, 0))
+  weights = species.map(each => max(each.value_before_roads().units, 0))
   shares = roads.split_by_weights(weights) else List.filled(species.size, Usd(0))
   List.filled_by(species.size, i => Statement { ..species[i], roads: shares[i] })
 }

@@ -10,6 +10,7 @@ test "species share the roads by their value, to the cent" {
 test "it's the value after costs that counts" {
   costly = Statement { gross: 900, defects: 100, felling: 300, hauling: 300, margin: 100 }
   shared = share_roads([costly, Statement { gross: 300 }], 40)
+  expect shared.map(each => each.value_before_roads()) == [100, 300]
   expect shared.map(each => each.value()) == [90, 270]
 }
 
