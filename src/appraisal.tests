@@ -5,15 +5,12 @@ import ./drawn { Job }
 import ./market { Product }
 import ./measurements { Defect }
 import ./model
-import ./samples { cruise_of, pulp, sale, sale_of, sawlog, tables, tree }
+import ./samples {
+  cruise_of, giant, giant_product, giant_tables, long_logs, pulp, sale, sale_of, sawlog, short,
+  tables, tree,
+}
 import ./taper
-import ./volumes
 import ./units { Feet, Inches, Percent }
-
-// This has room for one 16 ft sawlog, of 121 board feet.
-fn short(species: Str) -> Tree { Tree { ..tree(species), usable_height: 17.5 } }
-
-fn long_logs() -> Sale { sale_of([("saw", Product { ..sawlog(), lengths: [16] })]) }
 
 test "each tree is cut for its own species' buyers" {
   sample = cruise_of([[short("pine"), short("elm")], [], [short("oak")]])
@@ -180,36 +177,16 @@ test "the largest numbers are refused, and don't overflow" {
 }
 
 test "the most valuable tree that the limits allow is appraised" {
-  cylinder: taper.Taper = [
-    taper.Point { height: 0, diameter: 400 },
-    taper.Point { height: 100, diameter: 400 },
-  ]
-  huge = volumes.VolumeTable {
-    unit: :tons,
-    lengths: [1],
-    rows: [volumes.Row { diameter: 2000, volumes: [100_000] }],
-  }
-
-  largest = Tables {
-    tapers: Map.of_pairs([("oak", cylinder)]),
-    volumes: Map.of_pairs([("huge", huge)]),
-  }
-
-  near = Product {
-    ..pulp(),
-    volume_table: "huge",
-    lengths: [1],
-    prices: Map.of_pairs([("oak", 100_000)]),
-  }
-
+  largest = giant_tables()
+  near = giant_product(100_000)
   far = Product { ..near, felling: 100_000, miles: 10_000, hauling_per_mile: 100 }
   terms = Sale { ..sale_of([("far", far), ("near", near)]), stump_height: 0 }
-  giant = Tree { species: "oak", dbh: 500, height: 400 }
-  sample = Cruise { ..cruise_of([[giant]]), design: :fixed_acres(10) }
+  oak = giant("oak")
+  sample = Cruise { ..cruise_of([[oak]]), design: :fixed_acres(10) }
   expect appraise(largest, terms, sample).total.gross == 4_000_000_000_000
 
   // Three plots with one each have the same average, however much they add up to.
-  thrice = Cruise { ..cruise_of([[giant], [giant], [giant]]), acres: 3, design: :fixed_acres(1) }
+  thrice = Cruise { ..cruise_of([[oak], [oak], [oak]]), acres: 3, design: :fixed_acres(1) }
   expect appraise(largest, terms, thrice).total.gross == 3 * 4_000_000_000_000
 
   // The most that can be held is $92,233,720,368,547,758.07.

@@ -2,17 +2,11 @@ import ./cruise { Design }
 import ./drawn { Job }
 import ./logs { Log }
 import ./market { Product }
-import ./measurements { Tree }
 import ./model
-import ./samples { cruise_of, pulp, sale, sale_of, sawlog, tables, tree }
-import ./taper { Point, Taper }
-import ./volumes { Row, VolumeTable }
-
-// This has room for one 16 ft sawlog, of 121 board feet. It earns $84.70 as oak, and $19.36 as
-// pine.
-fn short(species: Str) -> Tree { Tree { ..tree(species), usable_height: 17.5 } }
-
-fn long_logs() -> Sale { sale_of([("saw", Product { ..sawlog(), lengths: [16] })]) }
+import ./samples {
+  cruise_of, giant, giant_product, giant_tables, long_logs, pulp, sale, sale_of, sawlog, short,
+  tables, tree,
+}
 
 fn assess(terms: Sale, sample: Cruise) -> Reliability {
   appraise_with_error(tables(), terms, sample, Goal {})
@@ -67,28 +61,12 @@ test "what the appraisal refuses is refused in the same way, even on a single pl
   expect assess(sale(), oversized) fails cruise.OversizedPlots { .. }
 }
 
-// Each of its 400 logs has 100,000 tons, which is the most that the limits allow.
-fn giant(species: Str) -> Tree { Tree { species, dbh: 500, height: 400 } }
-
 // Returns true if the cruise has a figure that's too large, though its appraisal has none.
 fn is_too_large(price: market.Price, sample: Cruise) -> Bool {
-  cylinder: Taper = [Point { height: 0, diameter: 400 }, Point { height: 100, diameter: 400 }]
-  huge = VolumeTable {
-    unit: :tons,
-    lengths: [1],
-    rows: [Row { diameter: 2000, volumes: [100_000] }],
-  }
-
-  largest = Tables {
-    tapers: Map.of_pairs([("oak", cylinder), ("pine", cylinder)]),
-    volumes: Map.of_pairs([("huge", huge)]),
-  }
-
-  prices: Map<Text, market.Price> = Map.of_pairs([("oak", price), ("pine", price)])
-  product = Product { ..pulp(), volume_table: "huge", lengths: [1], prices, felling: 0, miles: 0 }
+  product = Product { ..giant_product(price), felling: 0, miles: 0 }
   terms = Sale { ..sale_of([("huge", product)]), stump_height: 0, margin: 0 }
-  _ = appraisal.appraise(largest, terms, sample)
-  _ = appraise_with_error(largest, terms, sample, Goal {}) catch TooLarge(_) { return true }
+  _ = appraisal.appraise(giant_tables(), terms, sample)
+  _ = appraise_with_error(giant_tables(), terms, sample, Goal {}) catch TooLarge(_) { return true }
   false
 }
 

@@ -1,6 +1,6 @@
 // Tables and terms that the tests share, with numbers that are easy to work by hand.
 import ./cruise { Cruise }
-import ./market { Offer, Product, Sale, Tables }
+import ./market { Offer, Price, Product, Sale, Tables }
 import ./measurements { Defect, Tree }
 import ./stems { Stem }
 import ./taper { Point, Taper }
@@ -72,9 +72,15 @@ pub fn sale_of(products: [(Text, Product)]) -> Sale {
 
 pub fn sale() -> Sale { sale_of([("sawlog", sawlog()), ("pulp", pulp())]) }
 
+pub fn long_logs() -> Sale { sale_of([("saw", Product { ..sawlog(), lengths: [16] })]) }
+
 pub fn tree(species: Str, defects: List<Defect> = []) -> Tree {
   Tree { species, dbh: 20, height: 80, defects }
 }
+
+// This has room for one 16 ft sawlog, of 121 board feet. It earns $84.70 as oak, and $19.36 as
+// pine.
+pub fn short(species: Str) -> Tree { Tree { ..tree(species), usable_height: 17.5 } }
 
 pub fn stem_of(tree: Tree) -> Stem { Stem.new(tree, cone(), 1) }
 
@@ -83,4 +89,31 @@ pub fn cruise_of(plots: [List<Tree>]) -> Cruise {
   var named = Map<Text, List<Tree>>()
   for index, trees in plots { named["P{index + 1}"] = trees }
   Cruise { acres: 10, design: :fixed_acres(0.1), plots: named }
+}
+
+// The rest make the largest job that the limits allow. A giant has 400 logs of 100,000 tons each.
+
+pub fn giant(species: Str) -> Tree { Tree { species, dbh: 500, height: 400 } }
+
+pub fn giant_tables() -> Tables {
+  cylinder: Taper = [Point { height: 0, diameter: 400 }, Point { height: 100, diameter: 400 }]
+  huge = VolumeTable {
+    unit: :tons,
+    lengths: [1],
+    rows: [Row { diameter: 2000, volumes: [100_000] }],
+  }
+
+  Tables {
+    tapers: Map.of_pairs([("oak", cylinder), ("pine", cylinder)]),
+    volumes: Map.of_pairs([("huge", huge)]),
+  }
+}
+
+pub fn giant_product(price: Price) -> Product {
+  Product {
+    ..pulp(),
+    volume_table: "huge",
+    lengths: [1],
+    prices: Map.of_pairs([("oak", price), ("pine", price)]),
+  }
 }

@@ -1,15 +1,12 @@
+import ./samples { stem_of, tree }
 import ./units { WrittenPercent }
 
-// This tree loses an inch in every four feet.
-fn stem_with(defects: List<Defect>, usable_height: Feet? = none) -> Stem {
-  cone: Taper = [taper.Point { height: 0, diameter: 100 }, taper.Point { height: 100, diameter: 0 }]
-  Stem.new(Tree { species: "oak", dbh: 20, height: 80, usable_height, defects }, cone, 1)
-}
+fn stem_with(defects: List<Defect>) -> Stem { stem_of(tree("oak", defects)) }
 
 test "a stem ends at its usable height, and narrows as the whole tree does" {
   expect stem_with([]).top == 80
 
-  forked = stem_with([], 40)
+  forked = stem_of(Tree { ..tree("oak"), usable_height: 40 })
   expect forked.top == 40 and forked.diameter(40) == 10
 }
 
