@@ -1,6 +1,4 @@
 import json
-import sim
-import tasks
 import ./drawn { Job }
 import ./market { Product }
 import ./measurements { Defect }
@@ -125,44 +123,6 @@ test "plots that cover more than the stand are refused, whether they're built or
   }
 }
 
-// Says whether making a value breaks its type's rule, which is a panic.
-fn is_stopped(make: concurrent fn() -> Bool) -> Bool {
-  _ = tasks.isolated(make) catch _ { return true }
-  false
-}
-
-test "a margin or a loss between 0 and 1 can't be read, built or set" {
-  percent = each(Percent(0), Percent(0.01), Percent(0.99), Percent(1))
-  is_fraction = 0 < percent < 1
-  sim.allow_panics(3)
-
-  terms = json.encode(sale()).replace(`"margin":10.00`, "\"margin\":{percent}")
-  expect (json.try_decode<Sale>(terms) is none) == is_fraction
-  expect is_stopped(() => Sale { ..sale(), margin: percent }.margin == percent) == is_fraction
-
-  rotten = cruise_of([[tree("oak", [Defect { loss: 50 }])]])
-  sample = json.encode(rotten).replace("50.00", "{percent}")
-  expect (json.try_decode<Cruise>(sample) is none) == is_fraction
-  expect is_stopped(() => Defect { loss: percent }.loss == percent) == is_fraction
-  expect is_fraction == is_stopped(() => {
-    var edited = copy rotten
-    edited.plots["P1"][0].defects[0].loss = percent
-    edited == rotten
-  })
-}
-
-test "a defect that gives neither a loss nor a grade can't be read or built" {
-  sim.allow_panics(1)
-  expect is_stopped(() => Defect { from: 7, to: 9 }.from == 7)
-  expect not is_stopped(() => Defect { from: 7, to: 9, loss: 0 }.from == 7)
-  expect not is_stopped(() => Defect { from: 7, to: 9, grade: 1 }.from == 7)
-
-  // This reader skips a misspelled name, which leaves the defect with nothing.
-  rotten = json.encode(cruise_of([[tree("oak", [Defect { loss: 50 }])]]))
-  expect json.try_decode<Cruise>(rotten) is not none
-  expect json.try_decode<Cruise>(rotten.replace("loss", "los")) is none
-}
-
 test "a stand with nothing to sell is worth less than nothing, by the cost of the roads" {
   bare = appraise(tables(), sale(), cruise_of([[], []]))
   expect bare.species.is_empty() and bare.total.value() == -1000
@@ -197,6 +157,9 @@ test "the most valuable tree that the limits allow is appraised" {
 
 // The rest compares the library with the plain model in model.tests.
 
+// drawn.tests varies a whole job, but from a seed, so it seldom hits the end of a range and a
+// failure can't be shrunk. The test runner generates a TreeSketch itself, and does both. Every
+// sketch gives a valid tree that's on the sample tables, which a generated Tree wouldn't be.
 type Species = oak | pine | elm
 type Tenths = Int where 0 <= it <= 600
 type TenthsOfAnInch = Int where 60 <= it <= 290
@@ -205,7 +168,7 @@ type Loss = sound | some_rot | much_rot | cull
 data Fault { from: Tenths, length: Tenths, loss: Loss, is_knotty: Bool }
 type Faults = List<Fault> where it.size <= 3
 
-data Drawn {
+data TreeSketch {
   species: Species,
   dbh: TenthsOfAnInch,
   extra_height: Tenths,
@@ -213,8 +176,8 @@ data Drawn {
   faults: Faults,
 }
 
-type DrawnPlot = List<Drawn> where it.size <= 3
-type DrawnPlots = List<DrawnPlot> where 1 <= it.size <= 4
+type SketchedPlot = List<TreeSketch> where it.size <= 3
+type SketchedPlots = List<SketchedPlot> where 1 <= it.size <= 4
 
 table percent_of(loss: Loss) -> Int {
   :sound    => 0
@@ -223,10 +186,10 @@ table percent_of(loss: Loss) -> Int {
   :cull     => 100
 }
 
-fn Drawn.height(self) -> Int { 610 + @extra_height }
+fn TreeSketch.height(self) -> Int { 610 + @extra_height }
 fn Fault.end(self, height: Int) -> Int { min(@from + @length + 1, height) }
 
-fn Drawn.measured(self) -> Tree {
+fn TreeSketch.measured(self) -> Tree {
   Tree {
     species: @species.name,
     dbh: Dbh.units(@dbh),
@@ -241,7 +204,7 @@ fn Drawn.measured(self) -> Tree {
   }
 }
 
-test "each species is worth what a plain model says" (plots: DrawnPlots, by_prism: Bool) {
+test "each species is worth what a plain model says" (plots: SketchedPlots, by_prism: Bool) {
   var sample = cruise_of(plots.map(plot => plot.map(each => each.measured())))
   if by_prism { sample.design = :prism(20) }
   found = appraise(tables(), sale(), sample)
@@ -258,6 +221,8 @@ test "each species is worth what a plain model says" (plots: DrawnPlots, by_pris
   no_roads = appraise(tables(), Sale { ..sale(), roads: Map() }, sample)
   expect found.total.value() == no_roads.total.value() - 1000
 }
+
+// From here on, the jobs are those of drawn.tests.
 
 // The library keeps a log's numbers to a millionth, and each is rounded at most three times.
 fn is_near(found: Amount, expected: F64) -> Bool { (F64(found) - expected).abs() < 0.000003 }

@@ -129,8 +129,11 @@ fn draw_tree(edit rng: Rng) -> Tree {
       grade: rng.between(1, 4),
     }
 
-    // Some give only one of the two.
-    if from % 5 == 0 { defect.loss = none } else if from % 5 == 1 { defect.grade = none }
+    // A defect may leave out its loss or its grade, but not both.
+    if rng.chance(0.4) {
+      if rng.chance(0.5) { defect.loss = none } else { defect.grade = none }
+    }
+
     defects.push(defect)
   }
 
