@@ -38,14 +38,13 @@ These are the ones that neither SPEC.md nor README.md gives.
 
 ### Logs
 - Diameters lie on straight lines between a taper table's points.
-- Trim is part of a log for its fit, its small end and its defects, but not for its volume.
+- Trim is part of a log for its fit, its small end and its grade.
 - The maximum diameter, `--logs` and a refusal all go by the diameter to a tenth, whatever the scaling.
 - A log has the grade of its worst part.
 - Wood may be left below or between logs, at no cost.
 - Of equally valuable choices, the lower log wins, and then the product and length listed first.
 
 ### Money and totals
-- The buyer's margin is a percentage of what the mills pay after defects.
 - Felling and hauling are charged on a log's whole volume, sound or not.
 - A log's price and costs are rounded down to a millionth. Wherever a total, a plot's value or a figure
   of `--error` is rounded, a half goes up. The report rounds the trees again, to a whole number.

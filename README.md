@@ -1,24 +1,130 @@
 # Standing timber appraisal
 
-A library that values a woodlot from sample trees, with a small command that drives it. It divides
-each stem into its most valuable permitted logs, and scales the sample up to the stand. After
-defects, felling, hauling, roads and the buyer's margin, it reports the timber's worth by species.
+This program tells a forester what a woodlot's timber is worth before it's sold. You give it the trees
+that you measured on sample plots, tables of stem taper and log volume, and the mills' prices. It
+divides each stem into the logs that earn the owner most, and scales the sample up to the whole stand.
+It then takes off defects, felling, hauling, roads and the buyer's margin, and reports what's left by
+species. It's a Stet library, with a small command that drives it.
 
-## Running it
+## Appraising a stand
+
+Build the command in this folder, and run it on the example's three files. The example's tapers and
+prices are made up.
 
     stet build src/timber/main.stet -o tmp/timber
     tmp/timber example/tables.json example/sale.json example/cruise.json
-    tmp/timber --logs example/tables.json example/sale.json example/cruise.json
 
-The first run prints [example/report.txt](example/report.txt), and the second lists each measured
-tree's logs. The example's tapers and prices are made up. The command exits with 1 for a mistake in
-a file, with 2 for a wrong argument or a file that can't be read, and with 3 if the report can't be
-written. A closed pipe, as after `| head`, ends it quietly with 141.
-
-The report begins with what the sample was scaled up by, counting the empty plots. Check that line,
-since a mistyped plot size or acreage changes every figure.
+It prints this report.
 
     Stand of 32.5 acres, from 4 plots with a prism of 20
+
+    Species      Trees  Product  Sound volume
+    red oak        291  veneer       6,709.78  board feet
+                        sawlog      37,063.75  board feet
+                        pulp            16.50  cords
+    sugar maple    538  veneer      11,130.58  board feet
+                        sawlog      19,386.93  board feet
+                        pulp            38.85  cords
+    white pine     132  sawlog      56,987.92  board feet
+
+    Dollars      At the mill   Defects    Felling    Hauling     Margin     Roads  Standing value
+    red oak        39,430.45      0.00   9,109.20   3,516.91   4,731.65  1,043.63       21,029.06
+    sugar maple    47,599.05    716.01   7,823.18   3,756.10   5,625.96  1,403.20       28,274.60
+    white pine     25,013.29  1,078.36  11,315.54   3,335.11   2,872.19    303.17        6,108.92
+    Total         112,042.79  1,794.37  28,247.92  10,608.12  13,229.80  2,750.00       55,412.58
+
+The stand is worth $55,412.58. "At the mill" is what the mills would pay if all the wood were sound,
+and the next five columns come off that.
+
+The first line says what the sample was scaled up by, counting the empty plots. Check that line, since
+a mistyped plot size or acreage changes every figure.
+
+To see how each measured tree was cut, add `--logs`.
+
+    tmp/timber --logs example/tables.json example/sale.json example/cruise.json
+
+That prints a row for each log in place of the report, and begins like this.
+
+    Plot  Tree  Species      Product  From    To  Length  Small end  Sound volume   Value
+    1        1  red oak      veneer    1.0   9.5     8.0       19.3           113  109.05
+    1        1  red oak      sawlog    9.5  17.8     8.0       17.5            85   35.19
+    1        1  red oak      sawlog   17.8  26.1     8.0       16.2            72   29.81
+
+## The three files
+
+All three are JSON, and the easiest way to write your own is to copy those in [example/](example).
+Diameters are in inches, and heights and lengths in feet, all to a tenth. Every field is required
+unless it's called optional here. The command refuses a name that's unknown or repeated.
+
+Write 12% as 12. A `margin` or a defect's `loss` that's above 0 and below 1 is refused, since it's
+likely a spreadsheet's fraction. A 1 that's meant as 100% can't be noticed, so check for that. The
+loss averaged along a log may still be below 1%.
+
+### The tables
+
+- `tapers` has a list of points for each species, which says how its stems narrow. A point's `height`
+  is a percentage of the tree's height, and the points run from 0 to 100. Its `diameter` is inside the
+  bark, as a percentage of the diameter at breast height (DBH).
+- `volumes` has the log volume tables, by name. Each has a `unit`, the log `lengths` that it covers,
+  and `rows`. The unit is `board_feet`, `cubic_feet`, `cords` or `tons`. There's a row for each whole
+  inch of small end, with that `diameter` and the `volumes` for those lengths.
+
+### The sale
+
+- `stump_height` is how much of each tree is left standing.
+- `margin` is the buyer's share, as a percentage of what the mills pay after defects.
+- `roads` has the fixed costs in dollars, by name.
+- `products` has the kinds of log that can be sold, by name. For a second mill, add a second product.
+
+A product has these fields. Its prices and costs are in dollars for a thousand board feet, a hundred
+cubic feet, a cord or a ton, according to its volume table.
+
+| Field | Required? | What it gives |
+|-|-|-|
+| `volume_table` | Required | The name of one of the volume tables |
+| `lengths` | Required | The log lengths that the mill takes |
+| `min_diameter` | Required | The least diameter at the small end |
+| `prices` | Required | The price at the mill, by species |
+| `felling` | Required | The cost from the stump to the truck |
+| `miles` | Required | The distance to the mill |
+| `hauling_per_mile` | Required | The cost of each of those miles |
+| `trim` | Optional | Extra length that's cut but not paid for, by default 0 |
+| `max_diameter` | Optional | The greatest diameter at the large end, by default any |
+| `worst_grade` | Optional | The worst grade that the mill takes, by default any |
+| `scaling` | Optional | `"down"` or `"nearest"`, by default `"down"` |
+
+`scaling` is how the mill takes a log's small end to a whole inch, to read its volume. With `"down"`,
+12.0 to 12.9 is a 12-inch log, and with `"nearest"`, 11.5 to 12.4 is. Each product has its own, in any
+unit, and the logs are chosen by what each mill would then pay. A log whose whole inch is off the
+volume table is refused, so extend the table or set a `max_diameter`.
+
+`min_diameter` isn't affected by `scaling`, so an 11.5-inch log never meets a minimum of 12. If the
+mill takes whatever it scales as 12 inches, write 11.5.
+
+A species that no product has a price for is valued at nothing, and its Product reads "no price", in
+the report and in `--logs`. One that has a price, even of 0, but no logs reads "none". A price that's
+forgotten at only some mills can't be noticed.
+
+### The cruise
+
+- `acres` is the area of the whole stand.
+- `design` is either `{"fixed_acres": 0.2}` with the size of a plot, or `{"prism": 20}` with the basal
+  area factor, but not both.
+- `plots` has a list of trees for each plot, by name. List an empty plot as `[]`.
+
+A tree has a `species`, a `dbh` and a total `height`. It may also have a `usable_height` above the
+ground, where a fork or a break ends the stem, and a list of `defects`.
+
+A defect runs `from` one height `to` another. Both are optional, and by default it covers the whole
+stem. It has a `loss` in percent, where 100 means that it must be cut out, or a `grade`, where 1 is the
+best, or both. It needs at least one of the two, and `"loss": 0` or `"grade": 1` will do. Wood is sound
+and of grade 1 unless a defect says otherwise.
+
+Fixed plots, counting the empty ones, may together cover the whole stand, as a full tally does, but no
+more. A full tally can be given as one plot. A cruise whose plots cover more is refused, with both
+areas, but a wrong plot size that still fits can't be noticed. A prism cruise has no such limit.
+
+## When something is wrong
 
 A refusal is one line. For a mistake in a tree, it gives the file, the plot, the tree, any field and
 the reason. Trees and their defects count from 1. Any other bad value is given by its path, where a
@@ -27,7 +133,13 @@ position in brackets counts from 0.
     timber: cruise.json: plot north 2, tree 2: defect 1, loss, line 9: must be 0 to 100
     timber: sale.json: "products.sawlog.min_diameter, line 14": must be 0 to 2000
 
+The command exits with 1 for a mistake in a file, with 2 for a wrong argument or a file that can't be
+read, and with 3 if the report can't be written. A closed pipe, as after `| head`, ends it quietly with
+141.
+
 ## How far the sample can be trusted
+
+Other plots would have given another answer. To see how different it might be, add `--error`.
 
     tmp/timber --error example/tables.json example/sale.json example/cruise.json
 
@@ -67,87 +179,60 @@ tables or prices, and it's rough with few plots.
 - A single plot has no spread, so it's refused with exit 1, unless it's a fixed plot that covers the
   whole stand.
 
-## The three files
-
-Diameters are in inches, and heights and lengths in feet, all to a tenth. A field marked ? is
-optional. An unknown or repeated name is refused.
-
-Write 12% as 12. A `margin` or a defect's `loss` that's above 0 and below 1 is refused, since it's
-likely a spreadsheet's fraction. A 1 that's meant as 100% can't be noticed, so check for that. The
-loss averaged along a log may still be below 1%.
-
-**Tables**
-- `tapers`, by species: points from `height` 0 to 100, as a percentage of the tree's height. Each
-  has the `diameter` inside the bark, as a percentage of the diameter at breast height (DBH).
-- `volumes`, by name: a `unit`, log `lengths`, and `rows` for each whole inch of small end. The unit
-  is `board_feet`, `cubic_feet`, `cords` or `tons`.
-
-**Sale**
-- `stump_height`, the buyer's `margin` in percent, and `roads`, the fixed costs in dollars by name.
-- `products`, by name: `volume_table`, `scaling`?, `lengths`, `trim`?, `min_diameter` at the small end,
-  `max_diameter`? at the large end, `worst_grade`?, `prices` by species, `felling`, `miles` to the
-  mill and `hauling_per_mile`. Prices and costs are in dollars for a thousand board feet, a hundred
-  cubic feet, a cord or a ton. For a second mill, add a second product.
-- A species that no product has a price for is valued at nothing, and its Product reads "no price", in
-  the report and in `--logs`. One that has a price, even of 0, but no logs reads "none". A price that's
-  forgotten at only some mills can't be noticed.
-- `scaling` is how the mill takes a log's small end to a whole inch, to read its volume. By default
-  it's `"down"`, where 12.0 to 12.9 is a 12-inch log. With `"nearest"`, 11.5 to 12.4 is. Each product
-  has its own, in any unit, and the logs are chosen by what each mill would then pay. A log whose whole
-  inch is off the volume table is refused.
-- `min_diameter` isn't affected by `scaling`, so an 11.5-inch log never meets a minimum of 12. If the
-  mill takes whatever it scales as 12 inches, write 11.5.
-
-**Cruise**
-- The stand's `acres`, and its `design`: `{"fixed_acres": 0.2}`, or `{"prism": 20}` with the basal
-  area factor, but not both.
-- Fixed plots, counting the empty ones, may together cover the whole stand, as a full tally does, but
-  no more. A cruise whose plots cover more is refused, with both areas. A wrong plot size that still
-  fits can't be noticed, so check it in the report's first line. A prism cruise has no such limit.
-- `plots`, by name, each a list of trees. List an empty plot as `[]`.
-- A tree has `species`, `dbh`, total `height`, `usable_height`? above the ground, and `defects`?.
-- A defect runs `from`? one height `to`? another, and by default covers the whole stem. It has a
-  `loss`? in percent, where 100 means that it must be cut out, and a `grade`?, where 1 is the best.
-  It needs at least one of the two, and `"loss": 0` or `"grade": 1` will do. Wood is sound and of
-  grade 1 unless a defect says otherwise.
-
-## As a library
+## Calling the library
 
 Add it to a project with `stet add DIR woodlot/timber`, where DIR is this folder. It does no input or
 output, and [timber.stet](timber.stet) lists all that it offers. Build a `Tables`, a `Sale` and a
-`Cruise`, or read them from JSON, and call `appraise`. `cut_sample` returns the logs themselves.
-Both fail with `OversizedPlots` if the plots cover more than the stand, however the cruise was made.
-A `Product`'s `scaling` is `:down` unless you set it to `:nearest`. A `Defect`'s `loss` and `grade` are
-optionals, and one of them has to be set. A `Sale`'s `priced_species()` tells a species with no price from
-one with no logs.
+`Cruise`, or read them from JSON, and call `appraise`. This program runs with the example's three files
+copied beside it.
 
     import json
     import woodlot/timber { Cruise, Sale, Tables }
 
-    fn print_values(tables: Str, sale: Str, plots: Str) {
+    const tables: Str = embed "tables.json"
+    const sale: Str = embed "sale.json"
+    const cruise: Str = embed "cruise.json"
+
+    fn main() {
       found = timber.appraise(
         json.decode_strict<Tables>(tables),
         json.decode_strict<Sale>(sale),
-        json.decode_strict<Cruise>(plots),
+        json.decode_strict<Cruise>(cruise),
       )
       for species in found.species { Console.print("{species.name}: {species.money.value()}") }
     }
 
-`appraise_with_error` takes the same three, and optionally a `Goal { confidence: 95, target: 20 }`. It
-returns the appraisal with all the figures of `--error`. It fails as `appraise` does, with
-`TooFewPlots` for a single plot that isn't the whole stand, and with `TooLarge` for any figure that
-can't be held.
+It prints each species' standing value.
+
+    red oak: 21029.06
+    sugar maple: 28274.60
+    white pine: 6108.92
+
+**Read the files with `json.decode_strict`, since only that refuses an unknown name.** Plain
+`json.decode` skips the name without a word. If the example's cruise says `defect` for every `defects`,
+`json.decode` takes all its trees for sound, and the stand comes to $64,286.41 in place of $55,412.58.
+
+- `cut_sample` takes the same three values, and returns the logs themselves. Both it and `appraise`
+  fail with `OversizedPlots` if the plots cover more than the stand, however the cruise was made.
+- `appraise_with_error` takes them too, and optionally a `Goal { confidence: 95, target: 20 }`. It
+  returns the appraisal with all the figures of `--error`. It fails as `appraise` does, with
+  `TooFewPlots` for a single plot that isn't the whole stand, and with `TooLarge` for any figure that
+  can't be held.
+- A `Product`'s `scaling` is `:down` unless you set it to `:nearest`.
+- A `Defect`'s `loss` and `grade` are optionals, and one of them has to be set.
+- A `Sale`'s `priced_species()` tells a species with no price from one with no logs.
 
 ## What's proved
 
-The proofs start at the `Tables`, `Sale` and `Cruise` that a caller passes, and stop at what
-`cut_sample`, `appraise` and `appraise_with_error` return. Their terms are in src/rules.stet,
-src/appraisal_terms.stet, src/reliability.stet and src/intervals.stet.
+`stet prove` shows that the rules in this section hold for every input. The proofs start at the
+`Tables`, `Sale` and `Cruise` that a caller passes, and stop at what `cut_sample`, `appraise` and
+`appraise_with_error` return. Their terms are in src/rules.stet, src/appraisal_terms.stet,
+src/reliability.stet and src/intervals.stet.
 
 In these rules, a log's diameter comes from the tree's own measurements and its species' taper table,
 rounded down to a tenth of an inch. So 24.09 inches meets a maximum of 24.
 
-Of `cut_sample`, whose logs `appraise` and `--logs` both use:
+These are proved of `cut_sample`, whose logs `appraise` and `--logs` both use:
 - Each measured tree comes back once, in the cruise's order.
 - Its logs never overlap, and lie between the sale's stump height and the tree's usable height.
 - Each log meets its product's minimum diameter all along it, before any scaling. It meets the
@@ -170,7 +255,7 @@ Of `cut_sample`, whose logs `appraise` and `--logs` both use:
   - A product's volume table is missing, or lacks one of the product's lengths.
   - A product permits a log that's off its volume table, even one that wouldn't have been chosen.
 
-Of `appraise`, whenever it gives an answer:
+These are proved of `appraise`, whenever it gives an answer:
 - Fixed plots, counting the empty ones, cover no more than the stand.
 - Each species that was measured is listed once, in order of name.
 - A species' trees, its volume of each product and each of its lines of money before roads are the
@@ -181,7 +266,7 @@ Of `appraise`, whenever it gives an answer:
   total has the roads.
 - Each of the total's lines before roads is the sum of the species' lines, to the cent.
 
-Of `appraise_with_error`, whenever it gives an answer:
+These are proved of `appraise_with_error`, whenever it gives an answer:
 - Its appraisal is the one that `appraise` gives, so it refuses whatever that does.
 - There's a row for each of the appraisal's products and species, in order. Every Estimate agrees with
   the appraisal to the cent, and lies from its Low to its High.
@@ -201,6 +286,7 @@ The proofs don't cover a call that panics, as on an overflow, or that runs out o
 
 ## What's only tested
 
+`stet test --scripts` tries these on chosen and generated inputs, but nothing proves them:
 - Which of two equally valuable cuttings is chosen, and which species gets an odd cent of the roads.
 - That `appraise` gives an answer whenever `cut_sample` does and the totals can be held. That's proved
   of scaling up one total and of adding up the species, but not of the whole call.
@@ -212,9 +298,11 @@ The proofs don't cover a call that panics, as on an overflow, or that runs out o
 - That a product with no `scaling` scales down.
 - The prism's constant, 576 / pi, which the claim repeats.
 - Reading the files, and what a refusal says, including a tree's plot and number.
+- The command's arguments and exit codes.
 - Printing the reports, including that the first line has the cruise's acres, plots and design,
   which rows read "no price", and that the printed money adds up across and down.
-- That another project can add the library and call it.
+- That another project can add the library and call it, and that this page's examples print what it
+  shows.
 
 Logs, tree counts, volumes, every line of money and the figures of `--error` are also compared with an
 independent model, on generated tapers, volume tables, sales and cruises. They haven't been compared

@@ -11,6 +11,12 @@ stet new user tool empty
 cd user
 stet add "$project" woodlot/timber
 cp "$project"/example/*.json src/
+
+# README.md's program prints what that page says.
+sed -n '/^    import json/,/^    }/p' "$project"/README.md | sed 's/^    //' > src/main.stet
+stet run src/main.stet > out
+sed -n '/^    red oak: /,/^    white pine: /s/^    //p' "$project"/README.md | diff - out
+
 cat > src/main.stet <<'STET'
 import json
 import woodlot/timber { Cruise, Goal, Sale, Scaling, Tables }

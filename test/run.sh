@@ -7,10 +7,18 @@ trap 'rm -f "$out"' EXIT
 "$PROGRAM" example/tables.json example/sale.json example/cruise.json > "$out"
 diff example/report.txt "$out"
 
-# README.md shows, indented, the two tables that --error adds.
+# Prints the indented lines of README.md, from one that starts with $1 to one that starts with $2.
+shown() { sed -n "/^    $1/,/^    $2/p" README.md | sed 's/^    //'; }
+
+shown 'Stand of' 'Total' | diff - "$out"
+
+"$PROGRAM" --logs example/tables.json example/sale.json example/cruise.json > "$out"
+test "$(sed -n '/^    Plot  Tree  /,/^$/s/^    //p' README.md)" = "$(head -n 4 "$out")"
+
+# README.md shows only the two tables that --error adds.
 "$PROGRAM" --error example/tables.json example/sale.json example/cruise.json > "$out"
 {
   cat example/report.txt
   echo
-  sed -n '/^    Sampling error/,/^    4 /p' README.md | sed 's/^    //'
+  shown 'Sampling error' '4 '
 } | diff - "$out"
